@@ -1,0 +1,3 @@
+# Horses That Only Circle
+
+A race for escaped carousel horses, served over TCP. SPEC.md describes it.

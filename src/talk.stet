@@ -1,0 +1,108 @@
+// Handles one connection: it reads the player's lines, and sends replies and the meadow's news.
+import net
+import shared_state
+import tasks
+import server/config
+import server/listener
+import ./command { Command, Seat }
+import ./state { Shared }
+
+const max_line_size = 256
+
+pub const options: listener.Options = listener.Options {
+  idle_timeout: 1h,  // A player may think, or watch others race, for a long time.
+  shutdown_timeout: 4s,
+  files_per_connection: 0,
+  memory_per_connection: 2 * state.max_outbox_size,  // one outbox being sent, and one filling
+  limits: tasks.Limits { cpu: :per_slice(10s), memory: 4 << 20 },
+}
+
+const greeting = "HORSES THAT ONLY CIRCLE\nType join NAME to play, or help for the rules.\n"
+const farewell = "Goodbye.\n"
+const server_full = "The server is full. Try again later.\n"
+
+// Dropping this frees the seat, however the connection ends.
+unique type Player { seat: Seat } cleanup leave(seat)
+
+fn leave(seat: Seat) {
+  shared_state.change(Shared, (all, tx) => all.leave(edit tx, seat))
+}
+
+pub fn handle_connection(edit connection: listener.Connection) {
+  connection.send(greeting)
+  player = admit(edit connection) else return
+  serve_player(edit connection, player.seat)
+}
+
+// Talks to a visitor until they've joined a meadow. Returns none if the connection should end.
+fn admit(edit connection: listener.Connection) -> Player? {
+  loop {
+    connection.mark_idle()
+    line = connection.read_line(max_line_size)
+    match understand(edit connection, line) else continue {
+      :join(seat) => {
+        if not config.has_memory_for_growth() {
+          connection.send(server_full)
+          return none
+        }
+
+        shared_state.change(Shared, (all, tx) => all.join(edit tx, seat)) catch refusal {
+          connection.send("{refusal.advice}\n")
+          continue
+        }
+
+        return Player { seat }
+      }
+      :help => connection.send(command.help)
+      :quit => {
+        connection.send(farewell)
+        return none
+      }
+    }
+  }
+}
+
+fn serve_player(edit connection: listener.Connection, seat: Seat) {
+  loop {
+    outbox = shared_state.change(Shared, (all, _) => all.take_output(seat))
+    connection.send(outbox.text)
+    if outbox.is_last { return }
+
+    connection.mark_idle()
+    line = connection.read_line_or(
+      max_line_size,
+      state.output_signal(seat),
+      () => shared_state.read(Shared, all => all.has_output(seat)),
+    ) else continue
+
+    match understand(edit connection, line) else continue {
+      :join(_) => connection.send("You have already joined.\n")
+      :help => connection.send(command.help)
+      :quit => return connection.send(farewell)
+    }
+  }
+}
+
+// Returns the line's command. People make typos, so a bad line gets advice and the connection stays
+// open. The listener itself turns away browsers.
+fn understand(edit connection: listener.Connection, line: [u8]) -> Command? {
+  text = line.utf8_lossy()
+  if text.is_blank() { return none }
+  command.parse(text) catch mistake {
+    connection.send("{mistake.advice}\n")
+    return none
+  }
+}
+
+// The listener calls this whenever a connection ends, unless handle_connection returned normally.
+pub fn send_goodbye(socket: net.Conn, reason: listener.EndReason) {
+  message = match reason {
+    :full => server_full
+    :draining => "The server is shutting down. Goodbye.\n"
+    :idle => "You have been silent for too long. Goodbye.\n"
+    :too_long => "That line is too long. Goodbye.\n"
+    :stopped(_) | :closed | :aborted => return
+  }
+
+  _ = Net.write(socket, message)
+}
