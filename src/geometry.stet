@@ -26,11 +26,16 @@ pub fn distance_squared(a: Square, b: Square) -> Int {
   offset.dot(offset)
 }
 
-// Where a counterclockwise quarter turn around `pole` ends.
+// `end` is exactly as far from the pole as `start`, at a right angle to it, and counterclockwise.
+pub spec fn is_quarter_turn(start: Square, end: Square, pole: Square) -> Bool {
+  from = start.offset_from(pole)
+  to = end.offset_from(pole)
+  to.dot(to) == from.dot(from) and from.dot(to) == 0 and from.cross(to) >= 0
+}
+
 pub fn quarter_turn(start: Square, pole: Square) -> Square {
-  claim distance_squared(result, pole) == distance_squared(start, pole)
-  claim result.offset_from(pole).dot(start.offset_from(pole)) == 0
-  claim start.offset_from(pole).cross(result.offset_from(pole)) >= 0
+  claim is_quarter_turn(start, result, pole)
+  claim is_on_arc(result, start, pole)
 
   radius = start.offset_from(pole)
   Square { column: pole.column + radius.south, row: pole.row - radius.east }
