@@ -1,0 +1,161 @@
+// One race: whose turn it is, what a turn does, and who has won.
+import ./command { Name }
+import ./field { Field, Terrain }
+import ./geometry { Square }
+import ./swing { Swing }
+
+pub data Horse { number: Int, rider: Name, square: Square }
+pub type Move = plant(Square) | pull(Square)
+
+// What one horse did in a turn. `horse` is as it stood before the swing.
+pub data Stride { horse: Horse, swing: Swing }
+
+pub type Refusal =
+  | race_over
+  | not_racing
+  | not_your_turn(Name)
+  | not_open(Terrain)
+  | pole_there
+  | horse_there
+  | no_pole_there
+
+pub type Race {
+  pub readonly land: Field,
+  pub readonly horses: List<Horse>,       // in the order that their riders take turns
+  pub readonly poles: List<Square> = [],  // oldest first
+  pub readonly turn_number: Int = 1,
+  next: Size = 0,  // the index of the horse whose rider moves next
+}
+  claim @horses.is_empty() or @next < @horses.size
+  claim every horse in @horses { not field.is_obstacle(@land.terrain(horse.square)) }
+  claim every pole in @poles { @land.terrain(pole) == :open }
+  claim every pole in @poles { @poles.count_of(pole) == 1 }
+
+// Spreads the riders' horses evenly along the start line. The first rider moves first.
+pub fn Race.new(take land: Field, riders: [Name]) -> Race {
+  require riders.size <= field.height
+  require every row in 0..field.height {
+    land.terrain(Square { column: field.start_column, row }) == :open
+  }
+
+  var horses = List<Horse>()
+  for index, rider in riders {
+    row = (2 * index + 1) * field.height / (2 * riders.size)
+    horses.push(Horse {
+      number: index + 1,
+      rider,
+      square: Square { column: field.start_column, row },
+    })
+  }
+
+  Race { land, horses }
+}
+
+// The horses that have reached the hills. Several are a dead heat, since all swing at once.
+pub fn Race.winners(self) -> List<Horse> {
+  @horses.filter(horse => @land.terrain(horse.square) == :hills)
+}
+
+pub fn Race.is_over(self) -> Bool {
+  claim result
+    == (@horses.is_empty() or any horse in @horses { @land.terrain(horse.square) == :hills })
+
+  @horses.is_empty() or not @winners().is_empty()
+}
+
+// Whose turn it is, or none once the race is over.
+pub fn Race.rider_to_move(self) -> Name? {
+  if @is_over() { none } else { @horses[@next].rider }
+}
+
+pub fn Race.has_rider(self, rider: Name) -> Bool { @horses.any(horse => horse.rider == rider) }
+
+spec fn Race.allows(self, move: Move) -> Bool {
+  match move {
+    :plant(square) => @land.terrain(square) == :open
+      and not @poles.has(square)
+      and every horse in @horses { horse.square != square }
+    :pull(square) => @poles.has(square)
+  }
+}
+
+fn Race.refusal(self, rider: Name, move: Move) -> Refusal? {
+  to_move = @rider_to_move() else return :race_over
+  if rider != to_move {
+    return if @has_rider(rider) { :not_your_turn(to_move) } else { :not_racing }
+  }
+
+  match move {
+    :plant(square) if @land.terrain(square) != :open => :not_open(@land.terrain(square))
+    :plant(square) if @poles.has(square) => :pole_there
+    :plant(square) if @horses.any(horse => horse.square == square) => :horse_there
+    :pull(square) if not @poles.has(square) => :no_pole_there
+    :plant(_) | :pull(_) => none
+  }
+}
+
+// Plays one turn, and returns what each horse did.
+pub fn Race.play(edit self, rider: Name, move: Move) -> List<Stride> fails Refusal {
+  claim succeeds == ((old self).rider_to_move() == rider and (old self).allows(move))
+  claim if fails { identical(self, old self) }
+  claim identical(@land, old @land) and @horses.size == (old @horses).size
+
+  // Exactly one pole comes or goes, and the others keep their order of age.
+  claim if succeeds {
+    match move {
+      :plant(square) => @poles == old @poles + [square]
+      :pull(square) => @poles == (old @poles).filter(pole => pole != square)
+    }
+  }
+
+  // Then every horse follows the rule, whoever planted its pole, and the report of it is true.
+  claim if succeeds {
+    result.size == @horses.size and every index, before in old @horses {
+      after = @horses[index]
+      swing.follows_rule(@land, @poles, before.square, after.square)
+        and after == Horse { ..before, square: result[index].swing.end(before.square) }
+        and result[index].horse == before
+    }
+  }
+
+  // The turn passes to the next rider.
+  claim if succeeds { @next == (old @next + 1) % @horses.size }
+
+  // Once a horse is in the hills, nobody can overtake it or swing it out again.
+  claim if not (old self).winners().is_empty() { identical(self, old self) }
+
+  if @refusal(rider, move) is some(refusal) { fail refusal }
+  match move {
+    :plant(square) => @poles.push(square)
+    :pull(square) => @poles.retain(pole => pole != square)
+  }
+
+  strides = @horses.map(horse => Stride { horse, swing: swing.swing(@land, @poles, horse.square) })
+  @horses = strides.map(stride => stride.horse_after())
+  @next = (@next + 1) % @horses.size
+  @turn_number += 1
+  strides
+}
+
+fn Stride.horse_after(self) -> Horse { Horse { ..@horse, square: @swing.end(@horse.square) } }
+
+// Takes a rider's horse off the field. The others still have to reach the hills to win.
+pub fn Race.retire(edit self, rider: Name) fails Refusal {
+  claim succeeds == (not (old self).is_over() and (old self).has_rider(rider))
+  claim if fails { identical(self, old self) }
+  claim identical(@land, old @land) and @poles == old @poles
+  claim if succeeds {
+    any index, horse in old @horses {
+      horse.rider == rider and @horses == (old @horses).without(index)
+    }
+  }
+
+  // Nobody loses their turn because someone else has left.
+  claim if (old self).rider_to_move() != rider { @rider_to_move() == (old self).rider_to_move() }
+
+  if @is_over() { fail Refusal.race_over }
+  index = @horses.find_where(horse => horse.rider == rider) else fail Refusal.not_racing
+  _ = @horses.remove(index)
+  if index < @next { @next -= 1 }
+  if @next == @horses.size { @next = 0 }
+}
