@@ -1,0 +1,74 @@
+// Puts a race into words. Each function returns whole lines.
+import ./field { Terrain, square_name }
+import ./race { Horse, Move, Race, Refusal, Stride }
+
+table terrain_words(terrain: Terrain) -> Str {
+  :open  => "open country"
+  :hills => "the hills"
+  :hedge => "a hedge"
+  :pond  => "a pond"
+  :fence => "the fence"
+}
+
+fn label(horse: Horse) -> Text { "@{horse.number} {horse.rider}" }
+
+pub fn move(rider: Str, played: Move) -> Text {
+  match played {
+    :plant(square) => "{rider} plants a pole at {square_name(square)}.\n"
+    :pull(square) => "{rider} pulls up the pole at {square_name(square)}.\n"
+  }
+}
+
+pub fn strides(race: Race, turn: [Stride]) -> Text {
+  turn.map(stride => "{label(stride.horse)} {stride_words(race, stride)}.\n").join("")
+}
+
+fn stride_words(race: Race, stride: Stride) -> Text {
+  start = square_name(stride.horse.square)
+  match stride.swing {
+    :no_pole => "stays on {start}, with no pole to circle"
+    :completed(pole, _) if pole == stride.horse.square => "spins on the pole at {start}"
+    :completed(pole, landing) =>
+      "swings around {square_name(pole)} from {start} to {square_name(landing)}"
+    :blocked(pole, obstacle) => {
+      what = terrain_words(race.land.terrain(obstacle))
+      place = if field.is_inside(obstacle) { " at {square_name(obstacle)}" } else { "" }
+      "stays on {start}: its arc around {square_name(pole)} meets {what}{place}"
+    }
+  }
+}
+
+pub fn places(race: Race) -> Text {
+  race.horses.map(horse => "{label(horse)} is on {square_name(horse.square)}.\n").join("")
+}
+
+// The picture can't show the poles' ages, which settle ties.
+pub fn poles(race: Race) -> Text {
+  if race.poles.is_empty() { return "" }
+  "Poles, oldest first: {race.poles.map(square_name).join(" ")}\n"
+}
+
+// Says whose turn it is, or how the race ended.
+pub fn status(race: Race) -> Text {
+  if race.rider_to_move() is some(rider) { return "Turn {race.turn_number}: {rider} to move.\n" }
+  turns = (race.turn_number - 1).with_noun("turn", "turns")
+  ending = match race.winners().map(horse => horse.rider) {
+    [] => "Every horse has retired, and nobody wins."
+    [winner] => "{winner}'s horse reaches the hills after {turns}. {winner} wins!"
+    winners => "A dead heat after {turns}! {winners.join(" and ")} reach the hills together."
+  }
+
+  "{ending}\nType start for a new race.\n"
+}
+
+pub fn refusal(reason: Refusal) -> Text {
+  match reason {
+    :race_over => "No race is under way. Type start to begin one.\n"
+    :not_racing => "You're watching this race, and will ride in the next.\n"
+    :not_your_turn(rider) => "It's {rider}'s turn.\n"
+    :not_open(terrain) => "A pole goes in open country, not in {terrain_words(terrain)}.\n"
+    :pole_there => "There's a pole there already.\n"
+    :horse_there => "There's a horse standing there.\n"
+    :no_pole_there => "There's no pole there to pull up.\n"
+  }
+}
