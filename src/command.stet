@@ -1,4 +1,7 @@
 // The lines that a player may type.
+import ./field { FieldNumber }
+import ./geometry { Square }
+import ./race { Move }
 
 const max_name_size = 16
 
@@ -12,16 +15,38 @@ fn is_name(word: Str) -> Bool {
 // Who a player is. A name only has to be unique within its meadow.
 pub data Seat { meadow: Name, name: Name }
 
-pub type Command = join(Seat) | help | quit
+// What a player can do once they're in a meadow.
+pub type Action = start(FieldNumber?) | play(Move) | look | retire
+
+pub type Command = join(Seat) | act(Action) | help | quit
 
 pub table Mistake | advice: Str {
   unknown         | "That isn't a command. Type help for the list."
   bad_name        | "A name is 1 to 16 letters or digits."
+  bad_square      | "A square is a row from a to o and a column from 1 to 36, as in f12."
+  bad_field       | "A field's number is from 0 to 999999."
 }
 
 pub const help = """
+  The carousel horses have bolted, but circling is all they know. Be the first to
+  get yours to the hills in the east.
+
+  On your turn, plant one pole in open country or pull up any pole. Then EVERY
+  horse swings a quarter turn counterclockwise around the pole nearest to it, and
+  the older pole wins a tie. A horse whose arc meets a hedge, a pond or the fence
+  around the field stays where it was.
+
+  To head east, plant to the northeast: a pole 3 rows up and 3 columns along
+  carries your horse 6 columns, dipping south on the way. Poles stay until
+  they're pulled up, so a horse keeps circling one until another is nearer.
+
   Commands:
     join NAME [MEADOW]  join a meadow, which is common unless you name another
+    start [FIELD]       start a race for everyone there, on a new or numbered field
+    plant SQUARE        plant a pole, as in: plant f12
+    pull SQUARE         pull up a pole
+    look                draw the field again
+    retire              take your horse out of the race
     help, quit
 
   """
@@ -31,6 +56,12 @@ pub fn parse(line: Str) -> Command fails Mistake {
   match lower.words().list() {
     ["join", name] => :join(Seat { meadow: "common", name: parse_name(name) })
     ["join", name, meadow] => :join(Seat { meadow: parse_name(meadow), name: parse_name(name) })
+    ["start"] => :act(:start(none))
+    ["start", number] => :act(:start(parse_field_number(number)))
+    ["plant", square] => :act(:play(:plant(parse_square(square))))
+    ["pull", square] => :act(:play(:pull(parse_square(square))))
+    ["look"] => :act(:look)
+    ["retire"] => :act(:retire)
     ["help"] => :help
     ["quit"] => :quit
     else => fail Mistake.unknown
@@ -39,6 +70,17 @@ pub fn parse(line: Str) -> Command fails Mistake {
 
 fn parse_name(word: Str) -> Name { Name.of(word) else fail Mistake.bad_name }
 
+fn parse_square(word: Str) -> Square { field.parse_square(word) else fail Mistake.bad_square }
+
+fn parse_field_number(word: Str) -> FieldNumber {
+  number = word.to_int() else fail Mistake.bad_field
+  FieldNumber.of(number) else fail Mistake.bad_field
+}
+
+expect parse("PLANT F12") == :act(:play(:plant(Square { column: 11, row: 5 })))
+expect parse("pull f37") fails :bad_square
+expect parse("start 999999") == :act(:start(999_999))
+expect parse("start {each("-1", "1000000", "x")}") fails :bad_field
 expect parse(" JOIN  Ann ") == :join(Seat { meadow: "common", name: "ann" })
 expect parse("join ann Glen2") == :join(Seat { meadow: "glen2", name: "ann" })
 expect parse("join {"a".repeat(16)}") is :join(_)

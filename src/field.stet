@@ -4,6 +4,7 @@ import ./geometry { Square }
 
 pub const width = 36
 pub const height = 15
+pub const field_count = 1_000_000
 pub const start_column = 2
 const first_hill_column = 33
 
@@ -23,7 +24,7 @@ pub table is_obstacle(terrain: Terrain) -> Bool {
 }
 
 // The same number always gives the same field.
-pub type FieldNumber = Int where 0 <= it <= 999_999
+pub type FieldNumber = Int where 0 <= it < field_count
 
 pub data Field { hedges: Set<Square> = Set(), ponds: Set<Square> = Set() }
 

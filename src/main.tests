@@ -82,6 +82,94 @@ test "a player who is silent for an hour gives up their seat" with scenarios {
   })
 }
 
+// Starts a race on field 7, where ann's horse is on d3 and bob's is on l3.
+fn start_race() {
+  gather(["ann", "bob"])
+  opening = send("ann", "start 7\n")
+  expect opening.ends_with("@1 ann is on d3.\n@2 bob is on l3.\nTurn 1: ann to move.\n")
+  expect receive("bob") == opening
+}
+
+test "everyone sees each turn and the winner, and then the other rider goes first" with scenarios {
+  with_server(() => {
+    start_race()
+    expect send("cat", "join cat\n").ends_with("will ride in the next.\n")
+    _ = receive("ann") + receive("bob")
+
+    turns = [
+      ("ann", "plant a17\n", "@1 ann swings around a17 from d3 to o20.\n"),
+      ("bob", "plant h21\n", "@1 ann swings around h21 from o20 to i28.\n"),
+      ("ann", "plant c30\n", "ann's horse reaches the hills after 3 turns. ann wins!\n"),
+    ]
+    for (rider, line, expected) in turns {
+      news = send(rider, line)
+      expect news.contains(expected) and news.contains("l  . .@2")
+      for other in ["ann", "bob", "cat"] {
+        if other != rider { expect receive(other) == news }
+      }
+    }
+
+    expect send("bob", "pull c30\n") == "No race is under way. Type start to begin one.\n"
+    close("ann")
+    expect send("bob", "look\n").contains("ann wins!")
+    expect send("cat", "start\n").ends_with("Turn 1: bob to move.\n")
+  })
+}
+
+test "a refusal goes only to the player who earned it, and costs no turn" with scenarios {
+  with_server(() => {
+    start_race()
+    before = send("ann", "look\n")
+    expect send("bob", "plant a1\n") == "It's ann's turn.\n"
+    expect send("bob", "start\n") == "A race is under way.\n"
+    expect send("ann", "plant a9\n") == "A pole goes in open country, not in a hedge.\n"
+    expect send("ann", "plant l3\n") == "There's a horse standing there.\n"
+    expect send("ann", "pull a1\n") == "There's no pole there to pull up.\n"
+    expect send("visitor", "plant a1\n").ends_with("Type join NAME first.\n")
+    expect send("bob", "look\n") == before
+  })
+}
+
+test "riders who move at once are taken in turn, and hear the same story" with scenarios {
+  with_server(() => {
+    start_race()
+    riders = ["ann", "bob"]
+    heard = simulate(only: [], () => tasks.map_index(2, i => {
+      send(riders[i], "plant a{i + 1}\nplant b{i + 1}\n") + receive(riders[i])
+    }))
+
+    stories = heard.map(text => text.lines().filter(line => line.contains(" plants ")))
+    expect stories[0] == stories[1] and not stories[0].is_empty()
+    for turn, line in stories[0] { expect line.starts_with(riders[turn % 2]) }
+  })
+}
+
+test "a rider who disconnects is out, and whoever takes the name only watches" with scenarios {
+  with_server(() => {
+    start_race()
+    close("ann")
+    expect receive("bob")
+      == "ann has left.\nann's horse retires from the race.\nTurn 1: bob to move.\n"
+    gather(["ann"])
+    expect send("ann", "plant a1\n") == "You're watching this race, and will ride in the next.\n"
+    expect send("bob", "retire\n").contains("Every horse has retired, and nobody wins.\n")
+  })
+}
+
+test "a player who stops reading is dropped, and the race goes on" with scenarios {
+  with_server(() => {
+    gather(["ann"])
+    _ = send("ann", "start 7\n")
+    gather(["bob"])
+    var news: Text = ""
+    for _ in 0..15 { news.add(send("ann", "plant a1\npull a1\n".repeat(5))) }
+    expect news.ends_with("Turn 151: ann to move.\n")
+
+    wait(2m)
+    expect receive("ann") == "bob has left.\n"
+  })
+}
+
 test "a shutdown doesn't wait for an idle player" with scenarios {
   with_server(() => {
     gather(["ann"])

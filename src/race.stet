@@ -1,10 +1,9 @@
 // One race: whose turn it is, what a turn does, and who has won.
-import ./command { Name }
 import ./field { Field, Terrain }
 import ./geometry { Square }
 import ./swing { Swing }
 
-pub data Horse { number: Int, rider: Name, square: Square }
+pub data Horse { number: Int, rider: Text, square: Square }
 pub type Move = plant(Square) | pull(Square)
 
 // What one horse did in a turn. `horse` is as it stood before the swing.
@@ -13,7 +12,7 @@ pub data Stride { horse: Horse, swing: Swing }
 pub type Refusal =
   | race_over
   | not_racing
-  | not_your_turn(Name)
+  | not_your_turn(Text)
   | not_open(Terrain)
   | pole_there
   | horse_there
@@ -32,7 +31,7 @@ pub type Race {
   claim every pole in @poles { @poles.count_of(pole) == 1 }
 
 // Spreads the riders' horses evenly along the start line. The first rider moves first.
-pub fn Race.new(take land: Field, riders: [Name]) -> Race {
+pub fn Race.new(take land: Field, riders: [Text]) -> Race {
   require riders.size <= field.height
   require every row in 0..field.height {
     land.terrain(Square { column: field.start_column, row }) == :open
@@ -64,11 +63,11 @@ pub fn Race.is_over(self) -> Bool {
 }
 
 // Whose turn it is, or none once the race is over.
-pub fn Race.rider_to_move(self) -> Name? {
+pub fn Race.rider_to_move(self) -> Text? {
   if @is_over() { none } else { @horses[@next].rider }
 }
 
-pub fn Race.has_rider(self, rider: Name) -> Bool { @horses.any(horse => horse.rider == rider) }
+pub fn Race.has_rider(self, rider: Str) -> Bool { @horses.any(horse => horse.rider == rider) }
 
 spec fn Race.allows(self, move: Move) -> Bool {
   match move {
@@ -79,7 +78,7 @@ spec fn Race.allows(self, move: Move) -> Bool {
   }
 }
 
-fn Race.refusal(self, rider: Name, move: Move) -> Refusal? {
+fn Race.refusal(self, rider: Str, move: Move) -> Refusal? {
   to_move = @rider_to_move() else return :race_over
   if rider != to_move {
     return if @has_rider(rider) { :not_your_turn(to_move) } else { :not_racing }
@@ -95,7 +94,7 @@ fn Race.refusal(self, rider: Name, move: Move) -> Refusal? {
 }
 
 // Plays one turn, and returns what each horse did.
-pub fn Race.play(edit self, rider: Name, move: Move) -> List<Stride> fails Refusal {
+pub fn Race.play(edit self, rider: Str, move: Move) -> List<Stride> fails Refusal {
   claim succeeds == ((old self).rider_to_move() == rider and (old self).allows(move))
   claim if fails { identical(self, old self) }
   claim identical(@land, old @land) and @horses.size == (old @horses).size
@@ -140,7 +139,7 @@ pub fn Race.play(edit self, rider: Name, move: Move) -> List<Stride> fails Refus
 fn Stride.horse_after(self) -> Horse { Horse { ..@horse, square: @swing.end(@horse.square) } }
 
 // Takes a rider's horse off the field. The others still have to reach the hills to win.
-pub fn Race.retire(edit self, rider: Name) fails Refusal {
+pub fn Race.retire(edit self, rider: Str) fails Refusal {
   claim succeeds == (not (old self).is_over() and (old self).has_rider(rider))
   claim if fails { identical(self, old self) }
   claim identical(@land, old @land) and @poles == old @poles

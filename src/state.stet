@@ -2,7 +2,8 @@
 // Only a player's own task writes to their socket, so one who reads slowly delays nobody else.
 import shared_state { SharedState, Table, Tx, Visitor }
 import tasks
-import ./command { Name, Seat }
+import ./command { Action, Name, Seat }
+import ./field { FieldNumber }
 import ./meadow { Meadow }
 
 pub const max_outbox_size = 64 << 10  // A player who falls further behind is disconnected.
@@ -26,6 +27,15 @@ pub fn State.join(edit self, edit tx: Tx, seat: Seat) {
   news = @meadows.get_or_insert(seat.meadow, Meadow()).join(seat.name)
   @outboxes.put(seat, Outbox {})
   @tell_everyone(edit tx, seat.meadow, news)
+  @tell(edit tx, seat, @meadows.at(seat.meadow).welcome())
+}
+
+pub fn State.act(edit self, edit tx: Tx, seat: Seat, action: Action) {
+  fresh_field = FieldNumber(Random.below(field.field_count))
+  match @meadows.at_to_edit(seat.meadow).act(seat.name, action, fresh_field) {
+    :to_player(text) => @tell(edit tx, seat, text)
+    :to_everyone(text) => @tell_everyone(edit tx, seat.meadow, text)
+  }
 }
 
 pub fn State.leave(edit self, edit tx: Tx, seat: Seat) {

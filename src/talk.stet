@@ -53,6 +53,7 @@ fn admit(edit connection: listener.Connection) -> Player? {
 
         return Player { seat }
       }
+      :act(_) => connection.send("Type join NAME first.\n")
       :help => connection.send(command.help)
       :quit => {
         connection.send(farewell)
@@ -77,6 +78,7 @@ fn serve_player(edit connection: listener.Connection, seat: Seat) {
 
     match understand(edit connection, line) else continue {
       :join(_) => connection.send("You have already joined.\n")
+      :act(action) => shared_state.change(Shared, (all, tx) => all.act(edit tx, seat, action))
       :help => connection.send(command.help)
       :quit => return connection.send(farewell)
     }
