@@ -16,7 +16,7 @@ fn is_name(word: Str) -> Bool {
 pub data Seat { meadow: Name, name: Name }
 
 // What a player can do once they're in a meadow.
-pub type Action = start(FieldNumber?) | play(Move) | look | retire
+pub type Action = start(FieldNumber?) | play(Move) | preview(Move) | look | retire
 
 pub type Command = join(Seat) | act(Action) | help | quit
 
@@ -45,6 +45,7 @@ pub const help = """
     start [FIELD]       start a race for everyone there, on a new or numbered field
     plant SQUARE        plant a pole, as in: plant f12
     pull SQUARE         pull up a pole
+    try plant SQUARE    see privately what a move would do now (also: try pull)
     look                draw the field again
     retire              take your horse out of the race
     help, quit
@@ -60,6 +61,8 @@ pub fn parse(line: Str) -> Command fails Mistake {
     ["start", number] => :act(:start(parse_field_number(number)))
     ["plant", square] => :act(:play(:plant(parse_square(square))))
     ["pull", square] => :act(:play(:pull(parse_square(square))))
+    ["try", "plant", square] => :act(:preview(:plant(parse_square(square))))
+    ["try", "pull", square] => :act(:preview(:pull(parse_square(square))))
     ["look"] => :act(:look)
     ["retire"] => :act(:retire)
     ["help"] => :help

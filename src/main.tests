@@ -130,6 +130,19 @@ test "a refusal goes only to the player who earned it, and costs no turn" with s
   })
 }
 
+test "a try shows privately what the move then does, and changes nothing" with scenarios {
+  with_server(() => {
+    start_race()
+    before = send("ann", "look\n")
+    tried = send("bob", "try plant a17\n").lines().map(line => "{line}")
+    expect send("bob", "try pull a17\n") == "There's no pole there to pull up.\n"
+    expect send("ann", "look\n") == before
+
+    played = send("ann", "plant a17\n").lines().map(line => "{line}")
+    expect tried[1..tried.size - 1] == played[1..played.size - 1]
+  })
+}
+
 test "riders who move at once are taken in turn, and hear the same story" with scenarios {
   with_server(() => {
     start_race()

@@ -56,6 +56,7 @@ pub fn Meadow.act(edit self, name: Name, action: Action, fresh_field: FieldNumbe
   match action {
     :start(number) => @start(name, number else fresh_field)
     :play(move) => :to_everyone(@play(name, move))
+    :preview(move) => :to_player(@preview(move))
     :look => :to_player(@look())
     :retire => :to_everyone(@retire(name))
   } catch refusal {
@@ -85,6 +86,13 @@ fn Meadow.play(edit self, name: Name, move: Move) -> Text fails Refusal {
   edit race = @race else fail Refusal.race_over
   strides = race.play(name, move)
   "{commentary.move(name, move)}{aftermath(race, strides)}{commentary.status(race)}"
+}
+
+// Arcs are hard to judge by eye, so anyone may try a move at any time, on a copy of the race.
+fn Meadow.preview(self, move: Move) -> Text fails Refusal {
+  var trial = copy (@race else fail Refusal.race_over)
+  strides = trial.play(trial.rider_to_move() else fail Refusal.race_over, move)
+  "If that were played now:\n{aftermath(trial, strides)}That was only a try. Nothing has moved.\n"
 }
 
 fn Meadow.look(self) -> Text fails Refusal { overview(@race else fail Refusal.race_over) }
