@@ -16,7 +16,7 @@ fn is_name(word: Str) -> Bool {
 pub data Seat { meadow: Name, name: Name }
 
 // What a player can do once they're in a meadow.
-pub type Action = start(FieldNumber?) | play(Move) | preview(Move) | look | retire
+pub type Action = start(FieldNumber?) | play(Move) | preview(Move) | look | retire | timeout
 
 pub type Command = join(Seat) | act(Action) | help | quit
 
@@ -48,6 +48,7 @@ pub const help = """
     try plant SQUARE    see privately what a move would do now (also: try pull)
     look                draw the field again
     retire              take your horse out of the race
+    timeout             retire the horse of a rider who has taken over 3 minutes
     help, quit
 
   """
@@ -65,6 +66,7 @@ pub fn parse(line: Str) -> Command fails Mistake {
     ["try", "pull", square] => :act(:preview(:pull(parse_square(square))))
     ["look"] => :act(:look)
     ["retire"] => :act(:retire)
+    ["timeout"] => :act(:timeout)
     ["help"] => :help
     ["quit"] => :quit
     else => fail Mistake.unknown

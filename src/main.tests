@@ -169,6 +169,23 @@ test "a rider who disconnects is out, and whoever takes the name only watches" w
   })
 }
 
+test "a rider who stalls can be timed out, and each turn has a fresh clock" with scenarios {
+  with_server(() => {
+    start_race()
+    wait(10m)
+    _ = send("ann", "plant a1\n")
+    wait(170s)
+    expect send("ann", "timeout\n").starts_with("bob still has ")
+
+    // Trying moves doesn't buy time.
+    _ = send("bob", "try plant a2\n")
+    wait(10s)
+    expect send("ann", "timeout\n")
+      == "ann calls a timeout on bob.\nbob's horse retires from the race.\nTurn 2: ann to move.\n"
+    expect send("bob", "timeout\n").contains("ann still has ")
+  })
+}
+
 test "a player who stops reading is dropped, and the race goes on" with scenarios {
   with_server(() => {
     gather(["ann"])

@@ -7,13 +7,18 @@ import ./race { Move, Race, Refusal, Stride }
 
 const max_players = 6
 
+// After this long, another player may call a timeout. Nothing happens unless one does, so friends
+// can take as long as they like.
+const thinking_time = 3m
+
 pub type Meadow {
   pub readonly players: List<Name> = [],  // in the order that they'll ride in the next race
   race: Race? = none,                     // the latest race, which may be over
+  turn_began: MonotonicTime,
 }
   claim @players.size <= max_players
 
-pub fn Meadow.new() -> Meadow { Meadow {} }
+pub fn Meadow.new(now: MonotonicTime) -> Meadow { Meadow { turn_began: now } }
 
 pub table JoinRefusal | advice: Str {
   name_taken          | "Someone in that meadow has that name. Choose another."
@@ -38,11 +43,11 @@ pub fn Meadow.welcome(self) -> Text {
 }
 
 // Returns the news for those who remain.
-pub fn Meadow.leave(edit self, name: Name) -> Text {
+pub fn Meadow.leave(edit self, name: Name, now: MonotonicTime) -> Text {
   @players.retain(player => player != name)
   is_riding = @race is some(race) and not race.is_over() and race.has_rider(name)
   if not is_riding { return "{name} has left.\n" }
-  news = @retire(name) catch _ {
+  news = @retire(name, now) catch _ {
     panic("a rider can always retire from a race that's under way")
   }
 
@@ -52,19 +57,26 @@ pub fn Meadow.leave(edit self, name: Name) -> Text {
 pub type Reply = to_player(Text) | to_everyone(Text)
 
 // `fresh_field` is for a race that's started without a field's number.
-pub fn Meadow.act(edit self, name: Name, action: Action, fresh_field: FieldNumber) -> Reply {
+pub fn Meadow.act(
+  edit self,
+  name: Name,
+  action: Action,
+  fresh_field: FieldNumber,
+  now: MonotonicTime,
+) -> Reply {
   match action {
-    :start(number) => @start(name, number else fresh_field)
-    :play(move) => :to_everyone(@play(name, move))
+    :start(number) => @start(name, number else fresh_field, now)
+    :play(move) => :to_everyone(@play(name, move, now))
     :preview(move) => :to_player(@preview(move))
     :look => :to_player(@look())
-    :retire => :to_everyone(@retire(name))
+    :retire => :to_everyone(@retire(name, now))
+    :timeout => @call_timeout(name, now)
   } catch refusal {
     :to_player(commentary.refusal(refusal))
   }
 }
 
-fn Meadow.start(edit self, name: Name, number: FieldNumber) -> Reply {
+fn Meadow.start(edit self, name: Name, number: FieldNumber, now: MonotonicTime) -> Reply {
   // Nobody can escape a losing race by starting another.
   claim if old @race is some(before) and not before.is_over() { identical(self, old self) }
 
@@ -75,6 +87,7 @@ fn Meadow.start(edit self, name: Name, number: FieldNumber) -> Reply {
   race = Race(field.generate(number), @players)
   news = "{name} starts a race on field {number}.\n{overview(race)}"
   @race = race
+  @turn_began = now
 
   // Moving first is an advantage, so it goes to each player in turn.
   first = @players.remove(0)
@@ -82,9 +95,10 @@ fn Meadow.start(edit self, name: Name, number: FieldNumber) -> Reply {
   :to_everyone(news)
 }
 
-fn Meadow.play(edit self, name: Name, move: Move) -> Text fails Refusal {
+fn Meadow.play(edit self, name: Name, move: Move, now: MonotonicTime) -> Text fails Refusal {
   edit race = @race else fail Refusal.race_over
   strides = race.play(name, move)
+  @turn_began = now
   "{commentary.move(name, move)}{aftermath(race, strides)}{commentary.status(race)}"
 }
 
@@ -97,10 +111,27 @@ fn Meadow.preview(self, move: Move) -> Text fails Refusal {
 
 fn Meadow.look(self) -> Text fails Refusal { overview(@race else fail Refusal.race_over) }
 
-fn Meadow.retire(edit self, name: Name) -> Text fails Refusal {
+fn Meadow.retire(edit self, name: Str, now: MonotonicTime) -> Text fails Refusal {
   edit race = @race else fail Refusal.race_over
+  was_to_move = race.rider_to_move() == name
   race.retire(name)
+  if was_to_move { @turn_began = now }
   "{name}'s horse retires from the race.\n{commentary.status(race)}"
+}
+
+fn Meadow.call_timeout(edit self, caller: Name, now: MonotonicTime) -> Reply fails Refusal {
+  // No rider is put out before their time is up.
+  claim if now - old @turn_began < thinking_time { identical(self, old self) }
+
+  race = @race else fail Refusal.race_over
+  rider = race.rider_to_move() else fail Refusal.race_over
+  time_left = thinking_time - (now - @turn_began)
+  if time_left > 0s {
+    seconds = time_left.micros().ceil_div(1_000_000)
+    return :to_player("{rider} still has {seconds.with_noun("second", "seconds")}.\n")
+  }
+
+  :to_everyone("{caller} calls a timeout on {rider}.\n{@retire(rider, now)}")
 }
 
 fn overview(race: Race) -> Text {

@@ -24,7 +24,7 @@ fn State.visit_tables(edit self, edit visitor: Visitor) {
 pub fn new() -> SharedState<State> { shared_state.new(State {}, State.visit_tables) }
 
 pub fn State.join(edit self, edit tx: Tx, seat: Seat) {
-  news = @meadows.get_or_insert(seat.meadow, Meadow()).join(seat.name)
+  news = @meadows.get_or_insert(seat.meadow, Meadow(Clock.monotonic())).join(seat.name)
   @outboxes.put(seat, Outbox {})
   @tell_everyone(edit tx, seat.meadow, news)
   @tell(edit tx, seat, @meadows.at(seat.meadow).welcome())
@@ -32,7 +32,7 @@ pub fn State.join(edit self, edit tx: Tx, seat: Seat) {
 
 pub fn State.act(edit self, edit tx: Tx, seat: Seat, action: Action) {
   fresh_field = FieldNumber(Random.below(field.field_count))
-  match @meadows.at_to_edit(seat.meadow).act(seat.name, action, fresh_field) {
+  match @meadows.at_to_edit(seat.meadow).act(seat.name, action, fresh_field, Clock.monotonic()) {
     :to_player(text) => @tell(edit tx, seat, text)
     :to_everyone(text) => @tell_everyone(edit tx, seat.meadow, text)
   }
@@ -42,7 +42,7 @@ pub fn State.leave(edit self, edit tx: Tx, seat: Seat) {
   // A cleanup that's interrupted runs again, so the player may be gone already.
   if not @outboxes.has(seat) { return }
   @outboxes.remove(seat)
-  news = @meadows.at_to_edit(seat.meadow).leave(seat.name)
+  news = @meadows.at_to_edit(seat.meadow).leave(seat.name, Clock.monotonic())
   @tell_everyone(edit tx, seat.meadow, news)
   if @meadows.at(seat.meadow).players.is_empty() { @meadows.remove(seat.meadow) }
 }
