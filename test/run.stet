@@ -1,0 +1,72 @@
+// Checks the built server on real sockets: many full meadows at once, and a field full of poles.
+// It's run with the program's path in PROGRAM and a free port in PORT.
+import exec
+import net
+import settings
+import tasks
+
+const meadow_count = 50
+const rider_count = 6
+
+fn read_until(client: net.Conn, is_complete: fn(Str) -> Bool) -> Text {
+  var text: Text = ""
+  while not is_complete(text) {
+    text.add((client.next() else panic("the server hung up after: {text}")).utf8_lossy())
+  }
+
+  text
+}
+
+fn read_turn(client: net.Conn) -> Text { read_until(client, text => text.ends_with(" to move.\n")) }
+
+// Fills a meadow and tries to plant on each square of the first columns. Returns how many poles
+// went in, having checked that every rider saw the same thing after each.
+fn plant_columns(port: net.Port, meadow: Int, column_count: Int) -> Int {
+  var riders = List<net.Conn>()
+  for seat in 0..rider_count {
+    rider = net.connect("127.0.0.1", port)
+    rider.add("join p{seat} m{meadow}\n".bytes)
+    _ = read_until(rider, text => text.contains("Type start"))
+    riders.push(rider)
+  }
+
+  riders[0].add("start 7\n".bytes)
+  for rider in riders { _ = read_turn(rider) }
+
+  var planted = 0
+  for column in 1..=column_count {
+    for row in "abcdefghijklmno".chars {
+      seat = planted % rider_count
+      riders[seat].add("plant {row}{column}\n".bytes)
+      news = read_until(riders[seat], text => text.ends_with(" to move.\n") or is_refusal(text))
+      if is_refusal(news) { continue }
+      planted += 1
+      for other, rider in riders {
+        if other != seat and read_turn(rider) != news { panic("riders saw different turns") }
+      }
+    }
+  }
+
+  planted
+}
+
+fn is_refusal(text: Str) -> Bool {
+  text.ends_with("\n") and (text.starts_with("A pole goes") or text.starts_with("There's a horse"))
+}
+
+fn main() {
+  program = Env.get("PROGRAM") else panic("PROGRAM isn't set")
+  port = settings.port("PORT") else panic("PORT isn't set")
+  command = exec.any_program(program, ["--listen", "127.0.0.1:{port}"])
+  :started(server) = exec.start(command, exec.Start { output: :pipe, error: :inherit })
+    else panic("the server didn't start")
+  if Exec.stream(server, :output)?.next() is none { panic("the server didn't start") }
+
+  // Meadow 0 goes all the way to the hills. Its field has 447 open squares, and each is tried once,
+  // when a horse may be standing on it.
+  counts = tasks.map_index(meadow_count, i => plant_columns(port, i, if i == 0 { 33 } else { 4 }))
+  if counts[0] < 430 { panic("only {counts[0]} poles were planted") }
+  if counts[1..].any(count => count != counts[1]) { panic("the same race went differently") }
+
+  if exec.stop(server, :term, 10s) is not :exited(0) { panic("the server didn't stop cleanly") }
+}
