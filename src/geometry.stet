@@ -77,10 +77,6 @@ pub fn arc(start: Square, pole: Square) -> List<Square> {
 
   var squares = List<Square>()
   for row in (pole.row - reach)..(pole.row + reach + 1) {
-    invariant every seen: Square {
-      squares.has(seen) == (seen.row < row and is_on_arc(seen, start, pole))
-    }
-
     for column in (pole.column - reach)..(pole.column + reach + 1) {
       invariant every seen: Square {
         is_passed = seen.row < row or (seen.row == row and seen.column < column)
@@ -103,6 +99,8 @@ proof fn circle_is_within_reach(center: Offset, radius: Offset) {
 
   reach = radius.east.abs() + radius.south.abs()
   prove radius.east * radius.east + radius.south * radius.south <= reach * reach
+
+  // A square that's out of reach on either axis has even its nearest edge outside the circle.
   squaring_keeps_order(2 * reach, max(2 * center.east.abs() - 1, 0))
   squaring_keeps_order(2 * reach, max(2 * center.south.abs() - 1, 0))
 }
