@@ -15,3 +15,20 @@
 5. Nobody moves out of turn, and a move that's refused changes nothing.
 6. The first horse to reach the hills wins, everyone is told, and nothing moves after that.
 7. A player who leaves, stalls or stops reading can't hold up the others for good.
+
+## Other rules that a player would notice
+- A horse is a point at the center of its square. Its arc is a true quarter circle, and meets every
+  square that it passes through, even by a corner. Distance is measured in a straight line.
+- Horses and poles aren't obstacles. Horses may share a square, and one that lands on a pole spins
+  there until that pole is pulled up. With no poles on the field, horses stand still.
+- A pole can't be planted in a hedge, a pond or the hills, or where a pole or a horse stands.
+- A pole that's pulled up and planted again is the youngest.
+- A horse has to land in the hills. An arc that only passes over them doesn't win.
+- A rider who retires, disconnects or is timed out loses their horse, but their poles stay and no
+  horse swings. The last rider left still has to reach the hills.
+- The first move goes to each player of a meadow in turn, from one race to the next.
+- Commands and names ignore case. A name is 1 to 16 ASCII letters or digits, and is free again as
+  soon as its player leaves. There are no passwords, so anyone who knows a meadow's name can join.
+- A connection is closed after an hour of silence, a line of over 256 bytes, 64 KB of news that it
+  hasn't taken, or a minute in which it takes nothing that's being sent. A typo doesn't close it.
+- Nothing is saved. A meadow disappears with its last player, and a restart ends every race.

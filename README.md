@@ -1,3 +1,88 @@
 # Horses That Only Circle
 
-A race for escaped carousel horses, served over TCP. SPEC.md describes it.
+A race for escaped carousel horses, played over TCP with any line-by-line client.
+
+On your turn you plant one pole in open country, or pull up anyone's. Then every horse swings a
+quarter turn counterclockwise around the pole nearest to it, and the older pole wins a tie. A horse
+whose arc meets a hedge, a pond or the fence around the field stays where it was. The first horse to
+land in the hills wins, and horses that get there in the same turn share a dead heat.
+
+## Running it
+
+    stet build
+    tmp/main --listen 127.0.0.1:9000
+
+Each player then connects, as with `nc 127.0.0.1 9000`. To practice alone, type:
+
+    join ann
+    start 7
+    plant b13
+
+The server replies:
+
+    ann plants a pole at b13.
+                         1 1 1 1 1 1 1 1 1 1 2 2 2 2 2 2 2 2 2 2 3 3 3 3 3 3 3
+       1 2 3 4 5 6 7 8 9 0 1 2 3 4 5 6 7 8 9 0 1 2 3 4 5 6 7 8 9 0 1 2 3 4 5 6
+    a  . . . . . . . .## . . . . . . . .## . . . . . . . . . . . . . . ./\/\/\ a
+    b  . . . . . . . .## . . . | . . . .## . . . . . . . . . . . . . . ./\/\/\ b
+    c  . . . . . . . . . . . . . . . . .## . . . . . . . . . . . . . . ./\/\/\ c
+    d  . . . . . . . . . . . . . . . . . . . . . . . . . . . . . . . . ./\/\/\ d
+    e  . . . . . . . . . . . . . . . . . . . . . . . . . .## . . . . . ./\/\/\ e
+    f  . . . . . . . . . . . . . . . . . . . . . . . . . .## . .~~~~~~ ./\/\/\ f
+    g  . . . . . . . .## . . . . . . . . . . . . . . . . .## . .~~~~~~ ./\/\/\ g
+    h  . . * . . . . .## . . . . . . . .## . . . . . . . .## . .~~~~~~ ./\/\/\ h
+    i  . . * * . . . .## . . . . . . . .## . . . . . . . . . . . . . . ./\/\/\ i
+    j  . . . * * . . . . . . . . . . . .## . . . . . . . . . . . . . . ./\/\/\ j
+    k  . . . . * * . . . . .~~~~~~ . . .## . . . . . . . . . . . . . . ./\/\/\ k
+    l  . . . . . * * * . . .~~~~~~ . . . *@1 .~~~~~~ . . . . . . . . . ./\/\/\ l
+    m  . . . . . . . * * * *~~~~~~ * * * * . .~~~~~~ . . .## . . . . . ./\/\/\ m
+    n  . . . . . . . .## . * * * * * . . . . .~~~~~~ . . .## . . . . . ./\/\/\ n
+    o  . . . . . . . .## . . . . . . . . . . . . . . . . .## . . . . . ./\/\/\ o
+    @1 ann swings around b13 from h3 to l19.
+    Poles, oldest first: b13
+    Turn 2: ann to move.
+
+From there, `plant d17`, `plant d32` and `plant e28` reach the hills.
+
+| Command | What it does |
+|-|-|
+| `join NAME [MEADOW]` | Joins a meadow of up to six players, which is `common` unless you name another |
+| `start [FIELD]` | Starts a race for everyone in the meadow, on a random field or a numbered one. Latecomers watch until the next |
+| `plant SQUARE`, `pull SQUARE` | Takes your turn. Squares run from `a1` to `o36` |
+| `try plant SQUARE`, `try pull SQUARE` | Shows you alone what that move would do now |
+| `look` | Draws the field again |
+| `retire` | Takes your horse out of the race |
+| `timeout` | Retires the horse of a rider who has spent 3 minutes on this turn |
+| `help`, `quit` | Shows the rules, or leaves |
+
+NOTES.md has the finer rules, and the questions that SPEC.md leaves open.
+
+## What's proved
+
+- In every turn, each horse uses the pole nearest to where it stood, and the older one in a tie.
+- A horse stays put if a square on its arc is an obstacle. Otherwise it makes an exact quarter turn,
+  and ends just as far from that pole. No horse ever stands on an obstacle.
+- A move is accepted exactly when it's that rider's turn, and it plants on a free square of open
+  country or pulls up a pole that's there. It changes only that pole, and passes the turn on. A
+  refused move changes nothing.
+- Once a horse is in the hills, no move or retirement changes that race. Starting a new race can't
+  replace one that's under way, and a timeout does nothing until 3 minutes are on the turn's clock.
+
+The proofs are about calls that return. Arithmetic and indexes that aren't proved safe are checked at
+run time, where a failure would end one connection and undo its command.
+
+## What's only tested
+
+- Which squares lie on an arc. The proofs take that formula as given, and a test compares it with
+  trigonometry for every radius that fits on the field.
+- The formula for distance, and the lookup of a square's terrain, which the proofs also take as given.
+- That a horse on its own can reach the hills, on a sample of fields.
+- Reading commands, the picture, the commentary and announcing the winner to everyone.
+- Restarting the turn's clock, and players who act at once, leave or stop reading. test/run.stet
+  runs the built server with 300 players, and fills a field with poles.
+
+## The code
+
+The rules are in src/geometry.stet, field.stet, swing.stet and race.stet. picture.stet and
+commentary.stet show a race. command.stet reads a player's line, meadow.stet carries it out,
+state.stet holds the meadows and each player's news, and talk.stet serves a connection.
