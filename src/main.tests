@@ -116,6 +116,52 @@ test "everyone sees each turn and the winner, and then the other rider goes firs
   })
 }
 
+test "the first move goes to each of three players in turn" with scenarios {
+  with_server(() => {
+    gather(["ann", "bob", "cat"])
+    for [first, second, third] in [
+      ["ann", "bob", "cat"],
+      ["bob", "cat", "ann"],
+      ["cat", "ann", "bob"],
+      ["ann", "bob", "cat"],
+    ] {
+      places = "@1 {first} is on c3.\n@2 {second} is on h3.\n@3 {third} is on m3.\n"
+      expect send("bob", "start 7\n").ends_with("{places}Turn 1: {first} to move.\n")
+      for rider in [first, second, third] { _ = send(rider, "retire\n") }
+    }
+  })
+}
+
+test "start draws a new field each time, whose number brings it back" with scenarios {
+  with_server(() => {
+    gather(["ann"])
+    var pictures = Set<Text>()
+    for _ in 0..5 {
+      opening = send("ann", "start\n")
+      (heading, picture) = opening.cut('\n')
+      expect pictures.add(picture else "")
+      _ = send("ann", "retire\n")
+
+      number = heading.trim_prefix("ann starts a race on field ").trim_suffix(".")
+      expect send("ann", "start {number}\n") == opening
+      _ = send("ann", "retire\n")
+    }
+  })
+}
+
+test "a meadow and its race last only as long as its last player" with scenarios {
+  with_server(() => {
+    start_race()
+    close("ann")
+    _ = receive("bob")
+    expect send("bob", "look\n").ends_with("@2 bob is on l3.\nTurn 1: bob to move.\n")
+
+    close("bob")
+    gather(["cat"])
+    expect send("cat", "look\n") == "No race is under way. Type start to begin one.\n"
+  })
+}
+
 test "a refusal goes only to the player who earned it, and costs no turn" with scenarios {
   with_server(() => {
     start_race()
@@ -183,6 +229,22 @@ test "a rider who stalls can be timed out, and each turn has a fresh clock" with
     expect send("ann", "timeout\n")
       == "ann calls a timeout on bob.\nbob's horse retires from the race.\nTurn 2: ann to move.\n"
     expect send("bob", "timeout\n").contains("ann still has ")
+  })
+}
+
+test "the first rider has three minutes, however long the wait before the race" with scenarios {
+  with_server(() => {
+    gather(["ann", "bob"])
+    for (first, second) in [("ann", "bob"), ("bob", "ann")] {
+      wait(10m)
+      _ = send(first, "start 7\n")
+      wait(170s)
+      _ = receive(second)
+      expect send(second, "timeout\n").starts_with("{first} still has ")
+      wait(10s)
+      expect send(second, "timeout\n").starts_with("{second} calls a timeout on {first}.\n")
+      _ = send(second, "retire\n")
+    }
   })
 }
 
