@@ -61,9 +61,17 @@ fn is_on_circle(center: Offset, radius: Offset) -> Bool {
   nearest.dot(nearest) <= 4 * radius.dot(radius) <= farthest.dot(farthest)
 }
 
+// Of two squares on one arc around `pole`, whether a horse gets to `a` before `b`.
+pub spec fn comes_before(a: Square, b: Square, pole: Square) -> Bool {
+  a.offset_from(pole).cross(b.offset_from(pole)) > 0
+}
+
 // The squares that a quarter turn passes through, in order, including the first and the last.
 pub fn arc(start: Square, pole: Square) -> List<Square> {
   claim every square: Square { result.has(square) == is_on_arc(square, start, pole) }
+  claim every later in 0..result.size {
+    every earlier in 0..later { not comes_before(result[later], result[earlier], pole) }
+  }
 
   radius = start.offset_from(pole)
   reach = radius.east.abs() + radius.south.abs()
@@ -88,8 +96,30 @@ pub fn arc(start: Square, pole: Square) -> List<Square> {
     }
   }
 
+  prove every a in squares {
+    every b in squares {
+      every c in squares {
+        not comes_before(a, c, pole) or comes_before(a, b, pole) or comes_before(b, c, pole)
+      }
+    }
+  } by {
+    arc_is_ordered(a.offset_from(pole), b.offset_from(pole), c.offset_from(pole), radius)
+  }
+
   squares.sort_with((a, b) => a.offset_from(pole).cross(b.offset_from(pole)) > 0)
   squares
+}
+
+proof fn arc_is_ordered(a: Offset, b: Offset, c: Offset, radius: Offset) {
+  require is_on_circle(a, radius) and radius.dot(a) >= 0 and radius.cross(a) >= 0
+  require is_on_circle(b, radius) and radius.dot(b) >= 0 and radius.cross(b) >= 0
+  require is_on_circle(c, radius) and radius.dot(c) >= 0 and radius.cross(c) >= 0
+  claim if a.cross(c) > 0 { a.cross(b) > 0 or b.cross(c) > 0 }
+
+  prove a.cross(c) * radius.dot(b) == a.cross(b) * radius.dot(c) + b.cross(c) * radius.dot(a)
+  prove a.cross(c) * radius.cross(b) == a.cross(b) * radius.cross(c) + b.cross(c) * radius.cross(a)
+  prove radius.dot(b) * radius.dot(b) + radius.cross(b) * radius.cross(b)
+    == radius.dot(radius) * b.dot(b)
 }
 
 proof fn circle_is_within_reach(center: Offset, radius: Offset) {

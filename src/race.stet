@@ -114,6 +114,7 @@ pub fn Race.play(edit self, rider: Str, move: Move) -> List<Stride> fails Refusa
       swing.follows_rule(@land, @poles, before.square, after.square)
         and after == Horse { ..before, square: result[index].swing.end(before.square) }
         and result[index].horse == before
+        and swing.is_true_report(@land, @poles, before.square, result[index].swing)
     }
   }
 

@@ -20,10 +20,12 @@ spec fn is_chosen(poles: [Square], index: Int, start: Square) -> Bool {
   }
 }
 
+spec fn is_in_the_way(land: Field, start: Square, pole: Square, square: Square) -> Bool {
+  geometry.is_on_arc(square, start, pole) and field.is_obstacle(land.terrain(square))
+}
+
 spec fn meets_obstacle(land: Field, start: Square, pole: Square) -> Bool {
-  any square: Square {
-    geometry.is_on_arc(square, start, pole) and field.is_obstacle(land.terrain(square))
-  }
+  any square: Square { is_in_the_way(land, start, pole, square) }
 }
 
 // The whole rule for a horse that began a turn on `start` and finished it on `end`.
@@ -39,6 +41,28 @@ pub spec fn follows_rule(land: Field, poles: [Square], start: Square, end: Squar
   }
 }
 
+// The whole of what players are told about a swing from `start`.
+pub spec fn is_true_report(land: Field, poles: [Square], start: Square, report: Swing) -> Bool {
+  match report {
+    :no_pole => poles.is_empty()
+    :completed(pole, landing) => is_chosen_pole(poles, pole, start)
+      and not meets_obstacle(land, start, pole)
+      and geometry.is_quarter_turn(start, landing, pole)
+    :blocked(pole, obstacle) =>
+      is_chosen_pole(poles, pole, start) and is_first_obstacle(land, start, pole, obstacle)
+  }
+}
+
+spec fn is_chosen_pole(poles: [Square], pole: Square, start: Square) -> Bool {
+  any index in 0..poles.size { poles[index] == pole and is_chosen(poles, index, start) }
+}
+
+spec fn is_first_obstacle(land: Field, start: Square, pole: Square, obstacle: Square) -> Bool {
+  is_in_the_way(land, start, pole, obstacle) and every other: Square {
+    if is_in_the_way(land, start, pole, other) { not geometry.comes_before(other, obstacle, pole) }
+  }
+}
+
 fn nearest_pole(poles: [Square], start: Square) -> Int? {
   claim if result is some(index) { is_chosen(poles, index, start) } else { poles.is_empty() }
 
@@ -47,6 +71,7 @@ fn nearest_pole(poles: [Square], start: Square) -> Int? {
 
 pub fn swing(land: Field, poles: [Square], start: Square) -> Swing {
   claim follows_rule(land, poles, start, result.end(start))
+  claim is_true_report(land, poles, start, result)
 
   // No horse is left in a hedge, in a pond or over the fence.
   claim if result is :completed(_, landing) { not field.is_obstacle(land.terrain(landing)) }
