@@ -29,6 +29,14 @@ pub type FieldNumber = Int where 0 <= it < field_count
 pub data Field { hedges: Set<Square> = Set(), ponds: Set<Square> = Set() }
 
 pub fn Field.terrain(self, square: Square) -> Terrain {
+  // The other claims ask this function what's in a horse's way, so it mustn't hide or invent any.
+  spec is_on_field = 0 <= square.column < 36 and 0 <= square.row < 15
+  claim is_obstacle(result) == (not is_on_field or @hedges.has(square) or @ponds.has(square))
+  claim (result == :fence) == not is_on_field
+  claim if result == :hedge { @hedges.has(square) }
+  claim if result == :pond { @ponds.has(square) }
+  claim (result == :hills) == (not is_obstacle(result) and square.column >= 33)
+
   if not is_inside(square) { return :fence }
   if @hedges.has(square) { return :hedge }
   if @ponds.has(square) { return :pond }

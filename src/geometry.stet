@@ -22,6 +22,8 @@ fn Offset.cross(self, other: Offset) -> Int { @south * other.east - @east * othe
 fn Offset.dot(self, other: Offset) -> Int { @east * other.east + @south * other.south }
 
 pub fn distance_squared(a: Square, b: Square) -> Int {
+  claim result == (a.column - b.column) * (a.column - b.column) + (a.row - b.row) * (a.row - b.row)
+
   offset = a.offset_from(b)
   offset.dot(offset)
 }
@@ -36,6 +38,7 @@ pub spec fn is_quarter_turn(start: Square, end: Square, pole: Square) -> Bool {
 pub fn quarter_turn(start: Square, pole: Square) -> Square {
   claim is_quarter_turn(start, result, pole)
   claim is_on_arc(result, start, pole)
+  claim distance_squared(result, pole) == distance_squared(start, pole)
 
   radius = start.offset_from(pole)
   Square { column: pole.column + radius.south, row: pole.row - radius.east }

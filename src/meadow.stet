@@ -17,6 +17,9 @@ pub type Meadow {
   turn_began: MonotonicTime,
 }
   claim @players.size <= max_players
+  claim every later in 0..@players.size {
+    every earlier in 0..later { @players[earlier] != @players[later] }
+  }
 
 pub fn Meadow.new(now: MonotonicTime) -> Meadow { Meadow { turn_began: now } }
 

@@ -30,6 +30,11 @@ pub type Race {
   claim every pole in @poles { @land.terrain(pole) == :open }
   claim every pole in @poles { @poles.count_of(pole) == 1 }
 
+  // Nobody has two horses, and so two turns.
+  claim every later in 0..@horses.size {
+    every earlier in 0..later { @horses[earlier].rider != @horses[later].rider }
+  }
+
 // Spreads the riders' horses evenly along the start line. The first rider moves first.
 pub fn Race.new(take land: Field, riders: [Text]) -> Race {
   require riders.size <= field.height
@@ -37,8 +42,23 @@ pub fn Race.new(take land: Field, riders: [Text]) -> Race {
     land.terrain(Square { column: field.start_column, row }) == :open
   }
 
+  proved require every later in 0..riders.size {
+    every earlier in 0..later { riders[earlier] != riders[later] }
+  }
+
+  claim identical(result.land, land) and result.poles.is_empty() and result.turn_number == 1
+  claim result.horses.size == riders.size and every index, horse in result.horses {
+    horse.rider == riders[index] and horse.square.column == field.start_column
+  }
+
+  claim result.rider_to_move() == riders.first()
+
   var horses = List<Horse>()
   for index, rider in riders {
+    invariant horses.size == index and every at, horse in horses {
+      horse.rider == riders[at] and horse.square.column == field.start_column
+    }
+
     row = (2 * index + 1) * field.height / (2 * riders.size)
     horses.push(Horse {
       number: index + 1,
@@ -52,6 +72,10 @@ pub fn Race.new(take land: Field, riders: [Text]) -> Race {
 
 // The horses that have reached the hills. Several are a dead heat, since all swing at once.
 pub fn Race.winners(self) -> List<Horse> {
+  claim every horse: Horse {
+    result.has(horse) == (@horses.has(horse) and @land.terrain(horse.square) == :hills)
+  }
+
   @horses.filter(horse => @land.terrain(horse.square) == :hills)
 }
 
@@ -64,6 +88,12 @@ pub fn Race.is_over(self) -> Bool {
 
 // Whose turn it is, or none once the race is over.
 pub fn Race.rider_to_move(self) -> Text? {
+  claim if result is some(rider) {
+    not @is_over() and rider == @horses[@next].rider
+  } else {
+    @is_over()
+  }
+
   if @is_over() { none } else { @horses[@next].rider }
 }
 
@@ -120,6 +150,7 @@ pub fn Race.play(edit self, rider: Str, move: Move) -> List<Stride> fails Refusa
 
   // The turn passes to the next rider.
   claim if succeeds { @next == (old @next + 1) % @horses.size }
+  claim if succeeds { @turn_number == old @turn_number + 1 }
 
   // Once a horse is in the hills, nobody can overtake it or swing it out again.
   claim if not (old self).winners().is_empty() { identical(self, old self) }
@@ -152,6 +183,18 @@ pub fn Race.retire(edit self, rider: Str) fails Refusal {
 
   // Nobody loses their turn because someone else has left.
   claim if (old self).rider_to_move() != rider { @rider_to_move() == (old self).rider_to_move() }
+
+  // If it was this rider's turn, it passes to the next, as it would have after a move.
+  claim if (old self).rider_to_move() == rider and not @horses.is_empty() {
+    @rider_to_move() == (old @horses)[(old @next + 1) % (old @horses).size].rider
+  }
+
+  // The rider is out, everyone else is still in, and nobody wins by being left alone.
+  claim if succeeds {
+    @winners().is_empty() and every anyone: Text {
+      @has_rider(anyone) == ((old self).has_rider(anyone) and anyone != rider)
+    }
+  }
 
   if @is_over() { fail Refusal.race_over }
   index = @horses.find_where(horse => horse.rider == rider) else fail Refusal.not_racing
