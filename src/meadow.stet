@@ -59,6 +59,18 @@ pub fn Meadow.leave(edit self, name: Name, now: MonotonicTime) -> Text {
 
 pub type Reply = to_player(Text) | to_everyone(Text)
 
+// Whether an action goes ahead. A try or a look never does anything.
+spec fn Meadow.accepts(self, name: Name, action: Action, now: MonotonicTime) -> Bool {
+  race = @race else return action is :start(_)
+  match action {
+    :start(_) => race.is_over()
+    :play(move) => race.rider_to_move() == name and race.allows(move)
+    :preview(_) | :look => false
+    :retire => not race.is_over() and race.has_rider(name)
+    :timeout => not race.is_over() and now - @turn_began >= 3m
+  }
+}
+
 // `fresh_field` is for a race that's started without a field's number.
 pub fn Meadow.act(
   edit self,
@@ -67,6 +79,36 @@ pub fn Meadow.act(
   fresh_field: FieldNumber,
   now: MonotonicTime,
 ) -> Reply {
+  // Everyone is told of an action that goes ahead. Any other is answered privately, and changes
+  // nothing, not even the clock.
+  spec is_accepted = (old self).accepts(name, action, now)
+  claim (result is :to_everyone(_)) == is_accepted
+  claim if not is_accepted { identical(self, old self) }
+
+  // A race begins on the field that was asked for, with everyone in it and a fresh clock. Its first
+  // rider goes to the back of the line for the next.
+  claim if is_accepted and action is :start(number) {
+    identical(@race, some(Race(field.generate(number else fresh_field), old @players)))
+      and @turn_began == now
+      and @players == (old @players)[1..] + (old @players)[..1]
+  }
+
+  claim if action is not :start(_) { @players == old @players }
+
+  // A move is one turn of the race, and restarts the clock. The news is of that very turn.
+  claim if is_accepted and action is :play(move) and old @race is some(before) {
+    (after, strides) = before.after_move(name, move)
+    identical(@race, some(after))
+      and @turn_began == now
+      and result == :to_everyone(turn_news(name, move, after, strides))
+  }
+
+  // A player can retire only their own horse, and a timeout only that of the rider to move.
+  claim if is_accepted and action is :retire { @has_retired(old self, name, now) }
+  claim if is_accepted and action is :timeout and old @race is some(before) {
+    before.rider_to_move() is some(rider) and @has_retired(old self, rider, now)
+  }
+
   match action {
     :start(number) => @start(name, number else fresh_field, now)
     :play(move) => :to_everyone(@play(name, move, now))
@@ -102,17 +144,25 @@ fn Meadow.play(edit self, name: Name, move: Move, now: MonotonicTime) -> Text fa
   edit race = @race else fail Refusal.race_over
   strides = race.play(name, move)
   @turn_began = now
-  "{commentary.move(name, move)}{aftermath(race, strides)}{commentary.status(race)}"
+  turn_news(name, move, race, strides)
 }
 
 // Arcs are hard to judge by eye, so anyone may try a move at any time, on a copy of the race.
 fn Meadow.preview(self, move: Move) -> Text fails Refusal {
-  var trial = copy (@race else fail Refusal.race_over)
-  strides = trial.play(trial.rider_to_move() else fail Refusal.race_over, move)
+  race = @race else fail Refusal.race_over
+  (trial, strides) = race.after_move(race.rider_to_move() else fail Refusal.race_over, move)
   "If that were played now:\n{aftermath(trial, strides)}That was only a try. Nothing has moved.\n"
 }
 
 fn Meadow.look(self) -> Text fails Refusal { overview(@race else fail Refusal.race_over) }
+
+// The rider's horse has left the race, and the clock has restarted only if it was their turn.
+spec fn Meadow.has_retired(self, before: Meadow, rider: Str, now: MonotonicTime) -> Bool {
+  race = before.race else return false
+  race.after_retiring(rider) returns after
+    and identical(@race, some(after))
+    and @turn_began == if race.rider_to_move() == rider { now } else { before.turn_began }
+}
 
 fn Meadow.retire(edit self, name: Str, now: MonotonicTime) -> Text fails Refusal {
   edit race = @race else fail Refusal.race_over
@@ -140,6 +190,10 @@ fn Meadow.call_timeout(edit self, caller: Name, now: MonotonicTime) -> Reply fai
 fn overview(race: Race) -> Text {
   "{picture.draw(race)}{picture.legend}{commentary.places(race)}{commentary.poles(race)}"
     + commentary.status(race)
+}
+
+fn turn_news(name: Str, move: Move, race: Race, strides: [Stride]) -> Text {
+  "{commentary.move(name, move)}{aftermath(race, strides)}{commentary.status(race)}"
 }
 
 fn aftermath(race: Race, strides: [Stride]) -> Text {

@@ -99,7 +99,7 @@ pub fn Race.rider_to_move(self) -> Text? {
 
 pub fn Race.has_rider(self, rider: Str) -> Bool { @horses.any(horse => horse.rider == rider) }
 
-spec fn Race.allows(self, move: Move) -> Bool {
+pub spec fn Race.allows(self, move: Move) -> Bool {
   match move {
     :plant(square) => @land.terrain(square) == :open
       and not @poles.has(square)
@@ -168,6 +168,13 @@ pub fn Race.play(edit self, rider: Str, move: Move) -> List<Stride> fails Refusa
   strides
 }
 
+// What `play` would make of this race, and what it would return.
+pub fn Race.after_move(self, rider: Str, move: Move) -> (Race, List<Stride>) fails Refusal {
+  var race = copy self
+  strides = race.play(rider, move)
+  (race, strides)
+}
+
 fn Stride.horse_after(self) -> Horse { Horse { ..@horse, square: @swing.end(@horse.square) } }
 
 // Takes a rider's horse off the field. The others still have to reach the hills to win.
@@ -201,4 +208,11 @@ pub fn Race.retire(edit self, rider: Str) fails Refusal {
   _ = @horses.remove(index)
   if index < @next { @next -= 1 }
   if @next == @horses.size { @next = 0 }
+}
+
+// What `retire` would make of this race.
+pub fn Race.after_retiring(self, rider: Str) -> Race fails Refusal {
+  var race = copy self
+  race.retire(rider)
+  race
 }
