@@ -21,6 +21,11 @@ pub type Meadow {
     every earlier in 0..later { @players[earlier] != @players[later] }
   }
 
+  // A race never waits for someone who has gone.
+  claim if @race is some(race) and not race.is_over() {
+    every horse in race.horses { @players.any(player => player == horse.rider) }
+  }
+
 pub fn Meadow.new(now: MonotonicTime) -> Meadow { Meadow { turn_began: now } }
 
 pub table JoinRefusal | advice: Str {
@@ -30,6 +35,12 @@ pub table JoinRefusal | advice: Str {
 
 // Returns the news for everyone in the meadow.
 pub fn Meadow.join(edit self, name: Name) -> Text fails JoinRefusal {
+  claim succeeds == (not (old @players).has(name) and (old @players).size < 6)
+  claim @players == if succeeds { old @players + [name] } else { old @players }
+
+  // A newcomer neither disturbs a race nor buys its rider any time.
+  claim identical(@race, old @race) and @turn_began == old @turn_began
+
   if @players.has(name) { fail JoinRefusal.name_taken }
   if @players.size >= max_players { fail JoinRefusal.full }
   @players.push(name)
@@ -47,14 +58,24 @@ pub fn Meadow.welcome(self) -> Text {
 
 // Returns the news for those who remain.
 pub fn Meadow.leave(edit self, name: Name, now: MonotonicTime) -> Text {
-  @players.retain(player => player != name)
-  is_riding = @race is some(race) and not race.is_over() and race.has_rider(name)
-  if not is_riding { return "{name} has left.\n" }
-  news = @retire(name, now) catch _ {
-    panic("a rider can always retire from a race that's under way")
+  claim @players == (old @players).filter(player => player != name)
+
+  // Leaving is retiring. It can't undo a win, and a watcher's going makes no difference.
+  claim if (old self).accepts(name, :retire, now) {
+    @has_retired(old self, name, now)
+  } else {
+    identical(@race, old @race) and @turn_began == old @turn_began
   }
 
-  "{name} has left.\n{news}"
+  var news: Text = "{name} has left.\n"
+  if @race is some(race) and not race.is_over() and race.has_rider(name) {
+    news += @retire(name, now) catch _ {
+      panic("a rider can always retire from a race that's under way")
+    }
+  }
+
+  @players.retain(player => player != name)
+  news
 }
 
 pub type Reply = to_player(Text) | to_everyone(Text)
