@@ -15,6 +15,16 @@ pub data Outbox { text: Text = "", is_last: Bool = false }
 pub shared port Shared = SharedState<State>
 
 pub type State { meadows: Table<Text, Meadow> = Table(), outboxes: Table<Seat, Outbox> = Table() }
+  // A meadow, and its last race, is kept only while someone is in it.
+  claim every name: Text {
+    if @meadows.get(name) is some(meadow) { not meadow.players.is_empty() }
+  }
+
+  // Every player has an outbox, and nobody else has.
+  claim every seat: Seat {
+    @outboxes.has(seat)
+      == (@meadows.get(seat.meadow) is some(meadow) and meadow.players.has(seat.name))
+  }
 
 fn State.visit_tables(edit self, edit visitor: Visitor) {
   @meadows.visit(edit visitor)
@@ -23,7 +33,21 @@ fn State.visit_tables(edit self, edit visitor: Visitor) {
 
 pub fn new() -> SharedState<State> { shared_state.new(State {}, State.visit_tables) }
 
+// Nothing has changed, or been said, outside this meadow.
+spec fn State.is_same_outside(self, before: State, meadow: Name) -> Bool {
+  (every other: Text {
+    other == meadow or identical(@meadows.get(other), before.meadows.get(other))
+  })
+    and every seat: Seat {
+      seat.meadow == meadow or @outboxes.get(seat) == before.outboxes.get(seat)
+    }
+}
+
 pub fn State.join(edit self, edit tx: Tx, seat: Seat) {
+  // No two connections hold one seat.
+  claim if succeeds { not (old @outboxes).has(seat) and @outboxes.has(seat) }
+  claim @is_same_outside(old self, seat.meadow)
+
   news = @meadows.get_or_insert(seat.meadow, Meadow(Clock.monotonic())).join(seat.name)
   @outboxes.put(seat, Outbox {})
   @tell_everyone(edit tx, seat.meadow, news)
@@ -31,6 +55,20 @@ pub fn State.join(edit self, edit tx: Tx, seat: Seat) {
 }
 
 pub fn State.act(edit self, edit tx: Tx, seat: Seat, action: Action) {
+  // The meadow's reply reaches just those whom it's for.
+  claim Meadow.act.calls.size == 1
+  claim every Meadow.act(_, name, done, _, _) returned reply {
+    name == seat.name and done == action and every listener: Seat {
+      match reply {
+        :to_player(text) if listener == seat => @has_told(old self, listener, text)
+        :to_everyone(text) if listener.meadow == seat.meadow => @has_told(old self, listener, text)
+        else => @outboxes.get(listener) == (old @outboxes).get(listener)
+      }
+    }
+  }
+
+  claim @is_same_outside(old self, seat.meadow)
+
   fresh_field = FieldNumber(Random.below(field.field_count))
   match @meadows.at_to_edit(seat.meadow).act(seat.name, action, fresh_field, Clock.monotonic()) {
     :to_player(text) => @tell(edit tx, seat, text)
@@ -39,12 +77,25 @@ pub fn State.act(edit self, edit tx: Tx, seat: Seat, action: Action) {
 }
 
 pub fn State.leave(edit self, edit tx: Tx, seat: Seat) {
+  // Just this seat is freed, and those who remain are told.
+  claim every other: Seat {
+    @outboxes.has(other) == (other != seat and (old @outboxes).has(other))
+  }
+
+  claim every Meadow.leave(_, _, _) returned news {
+    every other: Seat {
+      if other.meadow == seat.meadow and other != seat { @has_told(old self, other, news) }
+    }
+  }
+
+  claim @is_same_outside(old self, seat.meadow)
+
   // A cleanup that's interrupted runs again, so the player may be gone already.
   if not @outboxes.has(seat) { return }
   @outboxes.remove(seat)
   news = @meadows.at_to_edit(seat.meadow).leave(seat.name, Clock.monotonic())
+  if @meadows.at(seat.meadow).players.is_empty() { return @meadows.remove(seat.meadow) }
   @tell_everyone(edit tx, seat.meadow, news)
-  if @meadows.at(seat.meadow).players.is_empty() { @meadows.remove(seat.meadow) }
 }
 
 // This is woken whenever the player's outbox gains something.
@@ -55,10 +106,35 @@ pub fn output_signal(seat: Seat) -> tasks.Notify {
 pub fn State.has_output(self, seat: Seat) -> Bool { not @outboxes.at(seat).text.is_empty() }
 
 pub fn State.take_output(edit self, seat: Seat) -> Outbox {
+  // News is handed over once, and only to its own player.
+  claim (old @outboxes).get(seat) == result and @outboxes.get(seat) == Outbox {}
+  claim every other: Seat {
+    other == seat or @outboxes.get(other) == (old @outboxes).get(other)
+  }
+
   replace(edit @outboxes.at_to_edit(seat), Outbox {})
 }
 
+// `text` has been added whole, after the earlier news, unless its player is too far behind. Then
+// the connection is marked to end, so that nobody carries on with a gap in their news.
+spec fn Outbox.has_added(self, before: Outbox, text: Str) -> Bool {
+  if before.is_last { return self == before }
+  if before.text.size + text.size > 65_536 { return @is_last }
+  @text == before.text + text and not @is_last
+}
+
+spec fn State.has_told(self, before: State, seat: Seat, text: Str) -> Bool {
+  earlier = before.outboxes.get(seat) else return not @outboxes.has(seat)
+  @outboxes.get(seat) is some(outbox) and outbox.has_added(earlier, text)
+}
+
 fn State.tell(edit self, edit tx: Tx, seat: Seat, text: Str) {
+  claim identical(@meadows, old @meadows)
+  claim @has_told(old self, seat, text)
+  claim every other: Seat {
+    other == seat or @outboxes.get(other) == (old @outboxes).get(other)
+  }
+
   edit outbox = @outboxes.at_to_edit(seat)
   if outbox.is_last { return }
   outbox.is_last = outbox.text.size + text.size > max_outbox_size
@@ -67,5 +143,26 @@ fn State.tell(edit self, edit tx: Tx, seat: Seat, text: Str) {
 }
 
 fn State.tell_everyone(edit self, edit tx: Tx, meadow: Name, text: Str) {
-  for name in copy @meadows.at(meadow).players { @tell(edit tx, Seat { meadow, name }, text) }
+  claim identical(@meadows, old @meadows)
+  claim every seat: Seat {
+    if seat.meadow == meadow {
+      @has_told(old self, seat, text)
+    } else {
+      @outboxes.get(seat) == (old @outboxes).get(seat)
+    }
+  }
+
+  players = copy @meadows.at(meadow).players
+  for index, name in players {
+    invariant identical(@meadows, old @meadows)
+    invariant every seat: Seat {
+      if seat.meadow == meadow and players[..index].has(seat.name) {
+        @has_told(old self, seat, text)
+      } else {
+        @outboxes.get(seat) == (old @outboxes).get(seat)
+      }
+    }
+
+    @tell(edit tx, Seat { meadow, name }, text)
+  }
 }
