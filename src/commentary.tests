@@ -39,3 +39,17 @@ test "a dead heat names both riders" {
 
   expect status(game).starts_with("A dead heat after 4 turns! ann and bob reach the hills")
 }
+
+expect move("ann", :plant(at("o36"))) == "ann plants a pole at o36.\n"
+expect move("bob", :pull(at("a1"))) == "bob pulls up the pole at a1.\n"
+expect refusal(:pole_there) == "There's a pole there already.\n"
+expect refusal(:not_open(:hills)) == "A pole goes in open country, not in the hills.\n"
+
+test "poles are listed by age, and one that's planted again is the youngest" {
+  var game = Race(Field {}, ["ann"])
+  for name in ["o9", "a9", "h9"] { _ = game.play("ann", :plant(at(name))) }
+  expect poles(game) == "Poles, oldest first: o9 a9 h9\n"
+  _ = game.play("ann", :pull(at("a9")))
+  _ = game.play("ann", :plant(at("a9")))
+  expect poles(game) == "Poles, oldest first: o9 h9 a9\n"
+}

@@ -185,6 +185,7 @@ test "a try shows privately what the move then does, and changes nothing" with s
     expect send("ann", "look\n") == before
 
     played = send("ann", "plant a17\n").lines().map(line => "{line}")
+    expect played.any(line => line.starts_with("d  . . *"))  // ann's arc begins on d3.
     expect tried[1..tried.size - 1] == played[1..played.size - 1]
   })
 }

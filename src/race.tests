@@ -1,15 +1,22 @@
+import ./commentary
+import ./picture
+
 fn at(name: Str) -> Square {
   field.parse_square(name) else panic("there's no square {name}")
 }
 
 fn Race.places(self) -> List<Text> { @horses.map(horse => field.square_name(horse.square)) }
 
-// A race between ann and bob on an empty field, with their horses on these squares.
-fn race_from(ann: Str, bob: Str) -> Race {
-  horses: List<Horse> = [
-    Horse { number: 1, rider: "ann", square: at(ann) },
-    Horse { number: 2, rider: "bob", square: at(bob) },
-  ]
+// A race on an empty field, with the horses of ann, bob and so on standing on these squares. Only
+// this module can place horses, so the tests of how unusual places are shown are here too.
+fn race_from(places: [Str]) -> Race {
+  riders = ["ann", "bob", "cat", "dan", "eve", "fay"]
+  horses = List.filled_by(places.size, i => Horse {
+    number: i + 1,
+    rider: riders[i],
+    square: at(places[i]),
+  })
+
   Race { land: Field {}, horses }
 }
 
@@ -20,7 +27,7 @@ expect Race(Field {}, ["a", "b", "c", "d", "e", "f"]).places()
   == ["b3", "d3", "g3", "i3", "l3", "n3"]
 
 test "every horse swings after a plant or a pull, around anyone's pole" {
-  var race = race_from("f10", "h10")
+  var race = race_from(["f10", "h10"])
   _ = race.play("ann", :plant(at("e12")))
   expect race.places() == ["g13", "g15"]
   _ = race.play("bob", :plant(at("f15")))
@@ -45,7 +52,7 @@ test "each bad move is refused with its reason" {
 }
 
 test "a rival's pole can win the race for you, and then nothing moves" {
-  var race = race_from("h3", "h30")
+  var race = race_from(["h3", "h30"])
   _ = race.play("ann", :plant(at("f32")))
   expect race.winners().map(horse => horse.rider) == ["bob"]
   expect race.play("bob", :pull(at("f32"))) fails :race_over
@@ -53,7 +60,7 @@ test "a rival's pole can win the race for you, and then nothing moves" {
 }
 
 test "horses that reach the hills in the same turn share the win" {
-  var race = race_from("h30", "h31")
+  var race = race_from(["h30", "h31"])
   _ = race.play("ann", :plant(at("f32")))
   expect race.places() == ["h34", "g34"] and race.winners().size == 2
 }
@@ -70,4 +77,33 @@ test "the turn goes on in order as riders retire" {
   expect race.rider_to_move() == "cat" and race.winners().is_empty()
   race.retire("cat")
   expect race.is_over()
+}
+
+test "an arc that only passes over the hills doesn't win" {
+  var race = race_from(["h3", "k33"])
+  strides = race.play("ann", :plant(at("h30")))
+  expect strides[1].swing == :completed(at("h30"), at("e33"))
+  expect geometry.arc(at("k33"), at("h30")).has(at("h34"))
+  expect not race.is_over()
+}
+
+test "just the horses in the hills are announced, wherever they come in the order" {
+  (places, ending) = each(
+    (["h3", "h30", "j3", "k3"], "bob's horse reaches the hills after 1 turn. bob wins!"),
+    (["h3", "i3", "j3", "h30"], "dan's horse reaches the hills after 1 turn. dan wins!"),
+    (
+      ["h30", "i3", "h31", "h32"],
+      "A dead heat after 1 turn! ann and cat and dan reach the hills together.",
+    ),
+  )
+  var race = race_from(places)
+  _ = race.play("ann", :plant(at("f32")))
+  expect commentary.status(race) == "{ending}\nType start for a new race.\n"
+}
+
+test "horses that share a square are drawn in its two characters" {
+  var race = race_from(["a1", "a2", "a2", "a2", "a3", "a3"])
+  expect picture.draw(race).lines()[2].starts_with("a @12+56 . .")
+  race.poles = [at("a1"), at("a3"), at("a4")]
+  expect picture.draw(race).lines()[2].starts_with("a |12+|+ | .")
 }
