@@ -55,6 +55,24 @@ test "a typo gets advice, and only quit or an overlong line ends the connection"
   })
 }
 
+test "a visitor can make a typo, read the rules and quit without joining" with scenarios {
+  with_server(() => {
+    expect send("visitor", "\njoin\n").ends_with("Type help for the list.\n")
+    expect send("visitor", "help\n").contains("Commands:")
+    quit = write_bytes("visitor", "quit\n", 1s)
+    expect quit.bytes() == "Goodbye.\n" and quit.is_closed()
+  })
+}
+
+test "a line can have 256 bytes and no more, before joining and after" with scenarios {
+  with_server(() => {
+    if each(false, true) { gather(["ann"]) }
+    expect send("ann", "{"help".pad_end(256)}\n").contains("Commands:")
+    overlong = write_bytes("ann", "{"help".pad_end(257)}\n", 1s)
+    expect overlong.bytes() == "That line is too long. Goodbye.\n" and overlong.is_closed()
+  })
+}
+
 test "of visitors who ask for one name at once, one gets it" with scenarios {
   with_server(() => {
     replies = simulate(only: [], () => tasks.map_index(3, i => send("c{i}", "join ann\n")))
@@ -204,6 +222,52 @@ test "riders who move at once are taken in turn, and hear the same story" with s
   })
 }
 
+// Sends each connection its line at the same moment, in every order, and returns what each heard.
+fn send_at_once(lines: [(Str, Str)]) -> List<Text> {
+  simulate(only: [], () => tasks.map(lines, ((name, line)) => send(name, line) + receive(name)))
+}
+
+test "players who start a race at once get one race" with scenarios {
+  with_server(() => {
+    gather(["ann", "bob"])
+    heard = send_at_once([("ann", "start 7\n"), ("bob", "start 8\n")])
+    expect heard.all(text => text.count(" starts a race ") == 1)
+    expect heard.count(text => text.contains("A race is under way.\n")) == 1
+    expect heard[0].lines()[0] == heard[1].lines()[0]
+  })
+}
+
+test "two timeouts and a late move at once cost at most the rider who stalled" with scenarios {
+  with_server(() => {
+    gather(["ann", "bob", "cat"])
+    _ = send("ann", "start 7\n")
+    wait(4m)
+    heard = send_at_once([("ann", "plant a1\n"), ("bob", "timeout\n"), ("cat", "timeout\n")])
+
+    has_moved = heard[0].contains("ann plants a pole")
+    for text in heard {
+      expect text.count("ann plants a pole") == Int(has_moved)
+      expect text.count("calls a timeout on ann.") == Int(not has_moved)
+      expect text.count("retires from the race") == Int(not has_moved)
+    }
+
+    expect send("cat", "look\n").ends_with("bob to move.\n")
+  })
+}
+
+test "a player who joins as the last one quits has a working meadow" with scenarios {
+  with_server(() => {
+    gather(["ann"])
+    _ = send("ann", "start 7\n")
+    (farewell, welcome) = simulate(
+      only: [],
+      () => tasks.all(() => send("ann", "quit\n"), () => send("bob", "join bob\n")),
+    )
+    expect farewell.ends_with("Goodbye.\n") and welcome.contains("bob has joined.")
+    expect send("bob", "start 7\n").ends_with("@1 bob is on h3.\nTurn 1: bob to move.\n")
+  })
+}
+
 test "a rider who disconnects is out, and whoever takes the name only watches" with scenarios {
   with_server(() => {
     start_race()
@@ -249,16 +313,52 @@ test "the first rider has three minutes, however long the wait before the race" 
   })
 }
 
+// Has ann race alone while bob watches, and returns the news, which is about 1.4 KB for each turn.
+fn race_past_bob(turn_count: Int) -> Text {
+  gather(["ann"])
+  _ = send("ann", "start 7\n")
+  gather(["bob"])
+  _ = receive("ann")
+  var news: Text = ""
+  for _ in 0..turn_count / 10 { news.add(send("ann", "plant a1\npull a1\n".repeat(5))) }
+  news
+}
+
 test "a player who stops reading is dropped, and the race goes on" with scenarios {
   with_server(() => {
-    gather(["ann"])
-    _ = send("ann", "start 7\n")
-    gather(["bob"])
-    var news: Text = ""
-    for _ in 0..15 { news.add(send("ann", "plant a1\npull a1\n".repeat(5))) }
+    news = race_past_bob(150)
     expect news.ends_with("Turn 151: ann to move.\n")
 
     wait(2m)
+    expect receive("ann") == "bob has left.\n"
+  })
+}
+
+// The simulated network holds 64 KB, and the rest of these 100 KB has to wait in the outbox.
+test "a player who pauses for under a minute misses nothing" with scenarios {
+  with_server(() => {
+    news = race_past_bob(70)
+    wait(55s)
+    expect receive("bob") == news
+    expect receive("ann") == ""
+  })
+}
+
+test "a player who takes nothing for a minute is dropped" with scenarios {
+  with_server(() => {
+    _ = race_past_bob(70)
+    wait(61s)
+    expect receive("ann") == "bob has left.\n"
+  })
+}
+
+test "a player who falls too far behind gets unbroken news, and then a goodbye" with scenarios {
+  with_server(() => {
+    news = race_past_bob(150)
+    backlog = write_bytes("bob", "", 1s)
+    text = backlog.bytes().utf8_lossy()
+    taken = text.strip_suffix("You have fallen too far behind. Goodbye.\n") else panic("no goodbye")
+    expect news.starts_with(taken) and taken.ends_with(" to move.\n") and backlog.is_closed()
     expect receive("ann") == "bob has left.\n"
   })
 }
