@@ -46,13 +46,26 @@ pub fn Field.terrain(self, square: Square) -> Terrain {
 pub fn is_inside(square: Square) -> Bool { 0 <= square.column < width and 0 <= square.row < height }
 
 pub fn generate(number: FieldNumber) -> Field {
+  // On every field, the start line is open and all of the hills can be landed in.
+  claim every row in 0..height {
+    result.terrain(Square { column: start_column, row }) == :open
+  }
+
+  claim every square: Square {
+    if is_inside(square) and square.column >= 33 { result.terrain(square) == :hills }
+  }
+
   var rng = random.new(number), field = Field {}
   for column in hedgerow_columns {
+    invariant field.is_clear_at_both_ends()
+
     gates = [
       rng.between(0, height / 2 - gate_size),
       rng.between(height / 2 + 1, height - gate_size),
     ]
     for row in 0..height {
+      invariant field.is_clear_at_both_ends()
+
       if not gates.any(top => top <= row < top + gate_size) {
         field.hedges.add(Square { column, row })
       }
@@ -62,6 +75,14 @@ pub fn generate(number: FieldNumber) -> Field {
   }
 
   field
+}
+
+spec fn Field.is_clear_at_both_ends(self) -> Bool {
+  every square: Square {
+    if @hedges.has(square) or @ponds.has(square) {
+      start_column < square.column < first_hill_column
+    }
+  }
 }
 
 fn Field.dig_pond(edit self, northwest: Square) {

@@ -58,6 +58,8 @@ pub fn Meadow.welcome(self) -> Text {
 
 // Returns the news for those who remain.
 pub fn Meadow.leave(edit self, name: Name, now: MonotonicTime) -> Text {
+  // This runs as a connection ends, where a panic would leave the seat taken for good.
+  claim never panics
   claim @players == (old @players).filter(player => player != name)
 
   // Leaving is retiring. It can't undo a win, and a watcher's going makes no difference.

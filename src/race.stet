@@ -25,6 +25,7 @@ pub type Race {
   pub readonly turn_number: Int = 1,
   next: Size = 0,  // the index of the horse whose rider moves next
 }
+  claim @turn_number >= 1
   claim @horses.is_empty() or @next < @horses.size
   claim every horse in @horses { not field.is_obstacle(@land.terrain(horse.square)) }
   claim every pole in @poles { @land.terrain(pole) == :open }
