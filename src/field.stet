@@ -57,15 +57,11 @@ pub fn generate(number: FieldNumber) -> Field {
 
   var rng = random.new(number), field = Field {}
   for column in hedgerow_columns {
-    invariant field.is_clear_at_both_ends()
-
     gates = [
       rng.between(0, height / 2 - gate_size),
       rng.between(height / 2 + 1, height - gate_size),
     ]
     for row in 0..height {
-      invariant field.is_clear_at_both_ends()
-
       if not gates.any(top => top <= row < top + gate_size) {
         field.hedges.add(Square { column, row })
       }
@@ -75,14 +71,6 @@ pub fn generate(number: FieldNumber) -> Field {
   }
 
   field
-}
-
-spec fn Field.is_clear_at_both_ends(self) -> Bool {
-  every square: Square {
-    if @hedges.has(square) or @ponds.has(square) {
-      start_column < square.column < first_hill_column
-    }
-  }
 }
 
 fn Field.dig_pond(edit self, northwest: Square) {

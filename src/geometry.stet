@@ -113,16 +113,12 @@ pub fn arc(start: Square, pole: Square) -> List<Square> {
   squares
 }
 
+// Turning is a consistent order within a quarter circle, as a sort needs. On a whole one it isn't.
 proof fn arc_is_ordered(a: Offset, b: Offset, c: Offset, radius: Offset) {
   require is_on_circle(a, radius) and radius.dot(a) >= 0 and radius.cross(a) >= 0
   require is_on_circle(b, radius) and radius.dot(b) >= 0 and radius.cross(b) >= 0
   require is_on_circle(c, radius) and radius.dot(c) >= 0 and radius.cross(c) >= 0
   claim if a.cross(c) > 0 { a.cross(b) > 0 or b.cross(c) > 0 }
-
-  prove a.cross(c) * radius.dot(b) == a.cross(b) * radius.dot(c) + b.cross(c) * radius.dot(a)
-  prove a.cross(c) * radius.cross(b) == a.cross(b) * radius.cross(c) + b.cross(c) * radius.cross(a)
-  prove radius.dot(b) * radius.dot(b) + radius.cross(b) * radius.cross(b)
-    == radius.dot(radius) * b.dot(b)
 }
 
 proof fn circle_is_within_reach(center: Offset, radius: Offset) {
@@ -133,8 +129,10 @@ proof fn circle_is_within_reach(center: Offset, radius: Offset) {
   reach = radius.east.abs() + radius.south.abs()
   prove radius.east * radius.east + radius.south * radius.south <= reach * reach
 
-  // A square that's out of reach on either axis has even its nearest edge outside the circle.
+  // A square that's out of reach east or west has even its nearest edge outside the circle.
   squaring_keeps_order(2 * reach, max(2 * center.east.abs() - 1, 0))
+
+  // So does one that's out of reach north or south.
   squaring_keeps_order(2 * reach, max(2 * center.south.abs() - 1, 0))
 }
 

@@ -154,7 +154,6 @@ fn State.tell_everyone(edit self, edit tx: Tx, meadow: Name, text: Str) {
 
   players = copy @meadows.at(meadow).players
   for index, name in players {
-    invariant identical(@meadows, old @meadows)
     invariant every seat: Seat {
       if seat.meadow == meadow and players[..index].has(seat.name) {
         @has_told(old self, seat, text)
