@@ -3,7 +3,8 @@
 ## Open questions
 - **Should a race have a way to force an ending?** A rider can spend every turn planting beside a
   rival, who then spends every turn pulling that pole up. SPEC.md has no limit on turns or poles, so
-  there is none here, and riders who are deadlocked have to retire.
+  there is none here, and riders who are deadlocked have to retire. Likewise, a lone rider who keeps
+  moving can't be timed out, so those who are watching have to wait or open another meadow.
 - **Which way do horses swing?** SPEC.md doesn't say. Here it's always counterclockwise.
 - **Whose poles may a player pull up?** Here, anyone's.
 
@@ -27,6 +28,8 @@
 - A rider who retires, disconnects or is timed out loses their horse, but their poles stay and no
   horse swings. The last rider left still has to reach the hills.
 - The first move goes to each player of a meadow in turn, from one race to the next.
+- A turn's 3 minutes count from when the race starts or the turn passes to that rider. A refused
+  move, a try, a look, or someone else's coming or going buys no time.
 - Commands and names ignore case. A name is 1 to 16 ASCII letters or digits, and is free again as
   soon as its player leaves. There are no passwords, so anyone who knows a meadow's name can join.
 - A connection is closed after an hour of silence, a line of over 256 bytes, 64 KB of news that it

@@ -59,27 +59,54 @@ NOTES.md has the finer rules, and the questions that SPEC.md leaves open.
 
 ## What's proved
 
-- In every turn, each horse uses the pole nearest to where it stood, and the older one in a tie.
-- A horse stays put if a square on its arc is an obstacle. Otherwise it makes an exact quarter turn,
-  and ends just as far from that pole. No horse ever stands on an obstacle.
-- A move is accepted exactly when it's that rider's turn, and it plants on a free square of open
-  country or pulls up a pole that's there. It changes only that pole, and passes the turn on. A
-  refused move changes nothing.
-- Once a horse is in the hills, no move or retirement changes that race. Starting a new race can't
-  replace one that's under way, and a timeout does nothing until 3 minutes are on the turn's clock.
+Of a race:
 
-The proofs are about calls that return. Arithmetic and indexes that aren't proved safe are checked at
-run time, where a failure would end one connection and undo its command.
+- In every turn, each horse uses the pole nearest to where it stood, and the older one in a tie.
+- A horse stays put if a square on its arc is a hedge, a pond or off the field. Otherwise it makes
+  an exact quarter turn, and ends just as far from that pole. No horse ever stands on an obstacle.
+- The report of each stride is true: which pole the horse used, whether it was blocked, and where it
+  landed or which obstacle it met first.
+- A move is accepted exactly when it's that rider's turn, and it plants on a free square of open
+  country or pulls up a pole that's there. It changes only that pole, and passes the turn on.
+- Nobody has two horses. Retiring takes out just that rider's horse, and costs nobody else a turn.
+- The winners are exactly the horses in the hills. Once there's one, nothing changes that race.
+- No field has an obstacle on its start line or in its hills.
+
+Of a meadow:
+
+- A `start`, a move, a `retire` or a `timeout` goes ahead exactly when the rules allow it, and its
+  reply is then for everyone. A refused one, a `try` and a `look` are answered privately and change
+  nothing, not even the turn's clock.
+- A race can't be started while one is under way. A new one has every player in it, and its first
+  rider goes to the back of the line for the next.
+- The clock restarts when a race starts, after a move, and when the rider to move goes out, and at
+  no other time. Once 3 minutes are on it, and not before, a timeout retires the rider to move.
+- A player can join exactly when the name is free there and the meadow has fewer than six. A race
+  under way never has the horse of a player who has left.
+
+Of the server's state:
+
+- The reply to each of those commands is queued, whole and once, for exactly the players whom it's
+  for. The exception is a player who is 64 KB behind, whose connection is marked to end instead.
+- Joining, playing and leaving change nothing in any other meadow, and tell nobody there.
+- A meadow is kept only while it has a player.
+
+The proofs stop at the queue of each player's news. They're about calls that return. Arithmetic and
+indexes that aren't proved safe are checked at run time, where a failure would end one connection
+and undo its command.
 
 ## What's only tested
 
 - Which squares lie on an arc. The proofs take that formula as given, and a test compares it with
   trigonometry for every radius that fits on the field.
-- The formula for distance, and the lookup of a square's terrain, which the proofs also take as given.
-- That a horse on its own can reach the hills, on a sample of fields.
-- Reading commands, the picture, the commentary and announcing the winner to everyone.
-- Restarting the turn's clock, and players who act at once, leave or stop reading. test/run.stet
-  runs the built server with 300 players, and fills a field with poles.
+- That a horse on its own can reach the hills, on a sample of fields. That `start` alone draws a new
+  field, and that the number it announces gives the same field again.
+- Reading commands, and turning the proved reports into words and a picture, which includes naming
+  the winner. Generated races of six read the horses and poles back from what players are sent.
+- That the server gives a meadow the real time and keeps its changes, and the news of a newcomer.
+- Sending the queued news, freeing a seat when its connection ends, the limits on a connection, and
+  players who act at once or stop reading. test/run.stet runs the built server with 300 players,
+  and fills a field with poles.
 
 ## The code
 
