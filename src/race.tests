@@ -107,3 +107,26 @@ test "horses that share a square are drawn in its two characters" {
   race.poles = [at("a1"), at("a3"), at("a4")]
   expect picture.draw(race).lines()[2].starts_with("a |12+|+ | .")
 }
+
+// Whether ann, whose turn it is, can plant a pole anywhere that takes her horse off its square.
+fn Race.can_swing_away(self) -> Bool {
+  for row in 0..field.height {
+    for column in 0..field.width {
+      (after, _) = @after_move("ann", :plant(Square { column, row })) catch _ { continue }
+      if after.places() != @places() { return true }
+    }
+  }
+
+  false
+}
+
+test "a horse that lands between a pond and the northern fence can swing away" {
+  var race = Race(field.generate(10), ["ann"])
+  for name in ["a10", "f12"] { _ = race.play("ann", :plant(at(name))) }
+  expect race.places() == ["a14"]
+  expect race.can_swing_away()
+}
+
+test "a horse in the corner by the hills can swing away" {
+  expect Race { ..race_from(["a33"]), land: field.generate(4) }.can_swing_away()
+}
