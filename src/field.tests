@@ -1,4 +1,5 @@
 import ./geometry
+import ./swing
 
 test "every square's name reads back" {
   square = Square { column: each(0..width), row: each(0..height) }
@@ -42,4 +43,48 @@ test "the hills can be reached from anywhere on the start line" (number: FieldNu
   start = Square { column: start_column, row: Int(lane) % height }
   expect field.terrain(start) == :open
   expect can_reach_hills(field, start)
+}
+
+// East to west, so that a search from the hills gets through them in a few passes.
+fn open_squares(field: Field) -> List<Square> {
+  var squares = List<Square>()
+  for column in reverse 0..width {
+    for row in 0..height { squares.push(Square { column, row }) }
+  }
+
+  squares.filter(square => field.terrain(square) == :open)
+}
+
+// The squares from which no run of swings leads to the hills. A rider who's left alone can use any
+// pole for each swing, by pulling up the others first.
+fn dead_ends(field: Field) -> List<Square> {
+  poles = open_squares(field)
+  var stranded = Set.of(poles)
+  loop {
+    count_before = stranded.size
+    for start in stranded.keys() {
+      // Short arcs are tried first, since they're quick to trace and seldom blocked.
+      has_way_out = [2, width * width + height * height].any(limit => poles.any(pole => {
+        geometry.distance_squared(start, pole) <= limit
+          and not stranded.has(geometry.quarter_turn(start, pole))
+          and swing.swing(field, [pole], start) is :completed(_, _)
+      }))
+
+      if has_way_out { stranded.swap_remove(start) }
+    }
+
+    if stranded.size == count_before { return stranded.keys() }
+  }
+}
+
+test "the hills can be reached from wherever a horse may land" (number: FieldNumber) {
+  expect dead_ends(generate(number)).map(square_name) == []
+}
+
+// A quick run draws only a few fields, so these are always tried as well.
+expect dead_ends(generate(FieldNumber(each(0..50)))).map(square_name) == []
+
+test "the search for dead ends finds a horse that's hedged in" {
+  hedges = [(1, 0), (0, 1), (1, 1)].map(((column, row)) => Square { column, row })
+  expect dead_ends(Field { hedges: Set.of(hedges) }).map(square_name) == ["a1"]
 }
