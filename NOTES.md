@@ -16,6 +16,7 @@
 5. Nobody moves out of turn, and a move that's refused changes nothing.
 6. The first horse to reach the hills wins, everyone is told, and nothing moves after that.
 7. A player who leaves, stalls or stops reading can't hold up the others for good.
+8. The field never strands my horse. Wherever it lands, some run of swings leads to the hills.
 
 ## Other rules that a player would notice
 - A horse is a point at the center of its square. Its arc is a true quarter circle, and meets every

@@ -99,8 +99,8 @@ and undo its command.
 
 - Which squares lie on an arc. The proofs take that formula as given, and a test compares it with
   trigonometry for every radius that fits on the field.
-- That a horse on its own can reach the hills, on a sample of fields. That `start` alone draws a new
-  field, and that the number it announces gives the same field again.
+- That a horse on its own can reach the hills from every square, on a sample of fields. That `start`
+  alone draws a new field, and that the number it announces gives the same field again.
 - Reading commands, and turning the proved reports into words and a picture, which includes naming
   the winner. Generated races of six read the horses and poles back from what players are sent.
 - That the server gives a meadow the real time and keeps its changes, and the news of a newcomer.

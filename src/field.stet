@@ -15,6 +15,10 @@ const gate_size = 4
 const pond_width = 3
 const pond_height = 3
 
+// A horse along the northern fence can only leave westward or southward, and needs room to do it.
+// A pond that came any nearer to the fence could strand it there.
+const first_pond_row = 2
+
 // Every square outside the field is fence.
 pub type Terrain = open | hills | hedge | pond | fence
 
@@ -67,7 +71,8 @@ pub fn generate(number: FieldNumber) -> Field {
       }
     }
 
-    field.dig_pond(Square { column: column + 3, row: rng.between(0, height - pond_height) })
+    pond_row = max(rng.between(0, height - pond_height), first_pond_row)
+    field.dig_pond(Square { column: column + 3, row: pond_row })
   }
 
   field
