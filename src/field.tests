@@ -21,6 +21,20 @@ test "the fence is just outside the field, and the hills are its last three colu
   expect Field {}.terrain(Square { column: 35, row: 14 }) == :hills
 }
 
+// The claims about a field would all be true of an empty one.
+test "every field has three hedgerows with two gates each, and three ponds" (number: FieldNumber) {
+  field = generate(number)
+  for column in [8, 17, 26] {
+    expect field.hedges.count(square => square.column == column and is_inside(square)) == 7
+  }
+
+  expect field.hedges.size == 21 and field.ponds.size == 27 and field.ponds.all(is_inside)
+}
+
+test "numbers that differ in only one digit give different fields" {
+  expect generate(FieldNumber(7 + each(1, 10, 100, 1000, 10_000, 100_000))) != generate(7)
+}
+
 // Searches the squares that a horse can reach if a lone pole is planted right beside it each time.
 fn can_reach_hills(field: Field, start: Square) -> Bool {
   var seen = Set.of([start]), waiting: List<Square> = [start]

@@ -100,6 +100,17 @@ test "a player who is silent for an hour gives up their seat" with scenarios {
   })
 }
 
+test "news doesn't disturb a line that's half typed, however long the pause" with scenarios {
+  with_server(() => {
+    gather(["ann"])
+    expect send("ann", "sta") == ""
+    wait(30m)
+    gather(["bob"])
+    expect receive("ann") == "bob has joined. Players: ann, bob.\n"
+    expect send("ann", "rt 7\n").starts_with("ann starts a race on field 7.\n")
+  })
+}
+
 // Starts a race on field 7, where ann's horse is on d3 and bob's is on l3.
 fn start_race() {
   gather(["ann", "bob"])
@@ -164,6 +175,22 @@ test "start draws a new field each time, whose number brings it back" with scena
       expect send("ann", "start {number}\n") == opening
       _ = send("ann", "retire\n")
     }
+  })
+}
+
+test "start draws its fields from the whole range of numbers" with scenarios {
+  with_server(() => {
+    gather(["ann"])
+    var numbers = Set<Int>()
+    for _ in 0..60 {
+      (heading, _) = send("ann", "start\nretire\n").cut('.')
+      number = heading.trim_prefix("ann starts a race on field ").to_int() else panic("no number")
+      numbers.add(number)
+    }
+
+    // A fair draw has a repeat now and then, but all but never has three, or misses a quarter.
+    expect numbers.size >= 58
+    expect Set.of(numbers.map(number => number / 250_000)) == Set.of([0, 1, 2, 3])
   })
 }
 
@@ -310,6 +337,37 @@ test "the first rider has three minutes, however long the wait before the race" 
       expect send(second, "timeout\n").starts_with("{second} calls a timeout on {first}.\n")
       _ = send(second, "retire\n")
     }
+  })
+}
+
+test "a rider whose turn comes because another disconnects has three minutes" with scenarios {
+  with_server(() => {
+    start_race()
+    wait(10m)
+    close("ann")
+    expect receive("bob").ends_with("Turn 1: bob to move.\n")
+    wait(170s)
+    expect send("bob", "timeout\n").starts_with("bob still has ")
+    wait(10s)
+    expect send("bob", "timeout\n").starts_with("bob calls a timeout on bob.\n")
+  })
+}
+
+test "the longest news, of a field full of poles, reaches a watcher unasked" with scenarios {
+  with_server(() => {
+    gather(["ann"])
+    _ = send("ann", "start 7\n")
+    for column in 1..=33 {
+      _ = send("ann", "abcdefghijklmno".char_list().map(row => "plant {row}{column}\n").join(""))
+    }
+
+    gather(["bob"])
+    _ = receive("ann")
+    news = send("ann", "pull o33\n")
+    expect receive("bob") == news
+
+    // No one piece of news comes near to filling an outbox, so only a backlog can end a connection.
+    expect 3000 < news.size < 4096
   })
 }
 

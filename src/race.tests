@@ -23,6 +23,9 @@ fn race_from(places: [Str]) -> Race {
 expect Race(Field {}, ["a"]).places() == ["h3"]
 expect Race(Field {}, ["a", "b"]).places() == ["d3", "l3"]
 
+expect Race(Field {}, ["a", "b", "c", "d"]).places() == ["b3", "f3", "j3", "n3"]
+expect Race(Field {}, ["a", "b", "c", "d", "e"]).places() == ["b3", "e3", "h3", "k3", "n3"]
+
 expect Race(Field {}, ["a", "b", "c", "d", "e", "f"]).places()
   == ["b3", "d3", "g3", "i3", "l3", "n3"]
 
