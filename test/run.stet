@@ -11,7 +11,8 @@ const rider_count = 6
 fn read_until(client: net.Conn, is_complete: fn(Str) -> Bool) -> Text {
   var text: Text = ""
   while not is_complete(text) {
-    text.add((client.next() else panic("the server hung up after: {text}")).utf8_lossy())
+    bytes = tasks.limit_waits(30s, () => client.next())
+    text.add((bytes else panic("the server hung up after: {text}")).utf8_lossy())
   }
 
   text
