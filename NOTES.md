@@ -5,6 +5,11 @@
   rival, who then spends every turn pulling that pole up. SPEC.md has no limit on turns or poles, so
   there is none here, and riders who are deadlocked have to retire. Likewise, a lone rider who keeps
   moving can't be timed out, so those who are watching have to wait or open another meadow.
+- **Should watchers be able to call a timeout?** Here they can, which is how they get rid of a lone
+  rider who stalls. But a stranger can also walk in on friends who have paused, time them out one
+  after another, and end their race. The alternative is to let only riders call one while two remain.
+- **Should a watcher be dropped for typing nothing for an hour?** Here they are, even while they're
+  following a race and waiting to ride. The alternative is to count the hour from the race's end.
 - **Which way do horses swing?** SPEC.md doesn't say. Here it's always counterclockwise.
 - **Whose poles may a player pull up?** Here, anyone's.
 
@@ -35,4 +40,5 @@
   soon as its player leaves. There are no passwords, so anyone who knows a meadow's name can join.
 - A connection is closed after an hour of silence, a line of over 256 bytes, 64 KB of news that it
   hasn't taken, or a minute in which it takes nothing that's being sent. A typo doesn't close it.
+- A server that's short of connections or memory tells newcomers that it's full, and hangs up on them.
 - Nothing is saved. A meadow disappears with its last player, and a restart ends every race.

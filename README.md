@@ -81,13 +81,14 @@ Of a meadow:
   rider goes to the back of the line for the next.
 - The clock restarts when a race starts, after a move, and when the rider to move goes out, and at
   no other time. Once 3 minutes are on it, and not before, a timeout retires the rider to move.
-- A player can join exactly when the name is free there and the meadow has fewer than six. A race
+- A meadow lets a player in exactly when the name is free there and it has fewer than six. A race
   under way never has the horse of a player who has left.
 
 Of the server's state:
 
-- The reply to each of those commands is queued, whole and once, for exactly the players whom it's
-  for. The exception is a player who is 64 KB behind, whose connection is marked to end instead.
+- The reply to a `start`, a move, a `try`, a `look`, a `retire` or a `timeout` is queued, whole and
+  once, for exactly the players whom it's for. The exception is a player who is 64 KB behind, whose
+  connection is marked to end instead.
 - Joining, playing and leaving change nothing in any other meadow, and tell nobody there.
 - A meadow is kept only while it has a player.
 
@@ -99,14 +100,18 @@ and undo its command.
 
 - Which squares lie on an arc. The proofs take that formula as given, and a test compares it with
   trigonometry for every radius that fits on the field.
-- That a horse on its own can reach the hills from every square, on a sample of fields. That `start`
-  alone draws a new field, and that the number it announces gives the same field again.
+- On a sample of fields, that each has its hedges and ponds, and that a horse on its own can reach
+  the hills from every open square.
+- That `start` alone draws a new field, and that the number it announces gives the same field again.
+  That the horses start on different squares.
 - Reading commands, and turning the proved reports into words and a picture, which includes naming
   the winner. Generated races of six read the horses and poles back from what players are sent.
 - That the server gives a meadow the real time and keeps its changes, and the news of a newcomer.
 - Sending the queued news, freeing a seat when its connection ends, the limits on a connection, and
   players who act at once or stop reading. test/run.stet runs the built server with 300 players,
   and fills a field with poles.
+
+Turning newcomers away from a full server is neither proved nor tested.
 
 ## The code
 
