@@ -371,21 +371,24 @@ test "the longest news, of a field full of poles, reaches a watcher unasked" wit
   })
 }
 
-// Has ann race alone while bob watches, and returns the news, which is about 1.4 KB for each turn.
+// Has ann race alone while bob watches, and returns all that bob is due to be sent. A turn's news
+// is about 1.4 KB, so a race is too short to put him far behind unless he starts with 60 KB of
+// looks.
 fn race_past_bob(turn_count: Int) -> Text {
   gather(["ann"])
   _ = send("ann", "start 7\n")
   gather(["bob"])
   _ = receive("ann")
-  var news: Text = ""
-  for _ in 0..turn_count / 10 { news.add(send("ann", "plant a1\npull a1\n".repeat(5))) }
+  expect write_bytes("bob", "look\n".repeat(43), 0s).bytes().is_empty()
+  var news = send("ann", "look\n").repeat(43)
+  for _ in 0..turn_count / 2 { news.add(send("ann", "plant a1\npull a1\n")) }
   news
 }
 
 test "a player who stops reading is dropped, and the race goes on" with scenarios {
   with_server(() => {
-    news = race_past_bob(150)
-    expect news.ends_with("Turn 151: ann to move.\n")
+    news = race_past_bob(58)
+    expect news.ends_with("Turn 59: ann to move.\n")
 
     wait(2m)
     expect receive("ann") == "bob has left.\n"
@@ -395,7 +398,7 @@ test "a player who stops reading is dropped, and the race goes on" with scenario
 // The simulated network holds 64 KB, and the rest of these 100 KB has to wait in the outbox.
 test "a player who pauses for under a minute misses nothing" with scenarios {
   with_server(() => {
-    news = race_past_bob(70)
+    news = race_past_bob(28)
     wait(55s)
     expect receive("bob") == news
     expect receive("ann") == ""
@@ -404,7 +407,7 @@ test "a player who pauses for under a minute misses nothing" with scenarios {
 
 test "a player who takes nothing for a minute is dropped" with scenarios {
   with_server(() => {
-    _ = race_past_bob(70)
+    _ = race_past_bob(28)
     wait(61s)
     expect receive("ann") == "bob has left.\n"
   })
@@ -412,7 +415,7 @@ test "a player who takes nothing for a minute is dropped" with scenarios {
 
 test "a player who falls too far behind gets unbroken news, and then a goodbye" with scenarios {
   with_server(() => {
-    news = race_past_bob(150)
+    news = race_past_bob(58)
     backlog = write_bytes("bob", "", 1s)
     text = backlog.bytes().utf8_lossy()
     taken = text.strip_suffix("You have fallen too far behind. Goodbye.\n") else panic("no goodbye")
