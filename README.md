@@ -40,7 +40,7 @@ The server replies:
     o  . . . . . . . .## . . . . . . . . . . . . . . . . .## . . . . . ./\/\/\ o
     @1 ann swings around b13 from h3 to l19.
     Poles, oldest first: b13
-    Turn 2: ann to move.
+    Turn 2 of 60: ann to move.
 
 From there, `plant d17`, `plant d32` and `plant e28` reach the hills.
 

@@ -1,6 +1,6 @@
 // Puts a race into words. Each function returns whole lines.
 import ./field { Terrain, square_name }
-import ./race { Horse, Move, Race, Refusal, Stride }
+import ./race { Horse, Move, Race, Refusal, Stride, turn_limit }
 
 table terrain_words(terrain: Terrain) -> Str {
   :open  => "open country"
@@ -50,12 +50,20 @@ pub fn poles(race: Race) -> Text {
 
 // Says whose turn it is, or how the race ended.
 pub fn status(race: Race) -> Text {
-  if race.rider_to_move() is some(rider) { return "Turn {race.turn_number}: {rider} to move.\n" }
+  if race.rider_to_move() is some(rider) {
+    return "Turn {race.turn_number} of {turn_limit}: {rider} to move.\n"
+  }
+
   turns = (race.turn_number - 1).with_noun("turn", "turns")
-  ending = match race.winners().map(horse => horse.rider) {
-    [] => "Every horse has retired, and nobody wins."
-    [winner] => "{winner}'s horse reaches the hills after {turns}. {winner} wins!"
-    winners => "A dead heat after {turns}! {winners.join(" and ")} reach the hills together."
+  night = "Night falls after {turns}"
+  ending = match (race.has_night_fallen(), race.winners().map(horse => horse.rider)) {
+    (false, []) => "Every horse has retired, and nobody wins."
+    (false, [winner]) => "{winner}'s horse reaches the hills after {turns}. {winner} wins!"
+    (false, winners) =>
+      "A dead heat after {turns}! {winners.join(" and ")} reach the hills together."
+    (true, []) => "{night}, and nobody wins."
+    (true, [winner]) => "{night}. {winner}'s horse is nearest the hills. {winner} wins!"
+    (true, winners) => "{night}. A dead heat! {winners.join(" and ")} are nearest the hills."
   }
 
   "{ending}\nType start for a new race.\n"

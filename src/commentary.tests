@@ -21,7 +21,7 @@ test "each kind of stride has its own words" {
   expect describe_turn(edit game, "ann", :plant(at("i5")))
     == "@1 ann stays on h5: its arc around i5 meets a pond at i4.\n"
   expect poles(game) == "Poles, oldest first: h15 i5\n"
-  expect status(game) == "Turn 5: ann to move.\n"
+  expect status(game) == "Turn 5 of 60: ann to move.\n"
 }
 
 test "a horse that lands on a pole spins on it" {

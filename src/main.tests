@@ -2,6 +2,7 @@
 // race can be repeated.
 import tasks
 import server/scenarios { checkpoint, close, send_sigterm, wait, write_bytes }
+import ./field
 
 fn with_server(scenario: fn()) {
   scenarios.run(main, settings: ["--listen", "127.0.0.1:8090"], scenario)
@@ -115,7 +116,7 @@ test "news doesn't disturb a line that's half typed, however long the pause" wit
 fn start_race() {
   gather(["ann", "bob"])
   opening = send("ann", "start 7\n")
-  expect opening.ends_with("@1 ann is on d3.\n@2 bob is on l3.\nTurn 1: ann to move.\n")
+  expect opening.ends_with("@1 ann is on d3.\n@2 bob is on l3.\nTurn 1 of 60: ann to move.\n")
   expect receive("bob") == opening
 }
 
@@ -141,7 +142,7 @@ test "everyone sees each turn and the winner, and then the other rider goes firs
     expect send("bob", "pull c30\n") == "No race is under way. Type start to begin one.\n"
     close("ann")
     expect send("bob", "look\n").contains("ann wins!")
-    expect send("cat", "start\n").ends_with("Turn 1: bob to move.\n")
+    expect send("cat", "start\n").ends_with("Turn 1 of 60: bob to move.\n")
   })
 }
 
@@ -155,7 +156,7 @@ test "the first move goes to each of three players in turn" with scenarios {
       ["ann", "bob", "cat"],
     ] {
       places = "@1 {first} is on c3.\n@2 {second} is on h3.\n@3 {third} is on m3.\n"
-      expect send("bob", "start 7\n").ends_with("{places}Turn 1: {first} to move.\n")
+      expect send("bob", "start 7\n").ends_with("{places}Turn 1 of 60: {first} to move.\n")
       for rider in [first, second, third] { _ = send(rider, "retire\n") }
     }
   })
@@ -199,7 +200,7 @@ test "a meadow and its race last only as long as its last player" with scenarios
     start_race()
     close("ann")
     _ = receive("bob")
-    expect send("bob", "look\n").ends_with("@2 bob is on l3.\nTurn 1: bob to move.\n")
+    expect send("bob", "look\n").ends_with("@2 bob is on l3.\nTurn 1 of 60: bob to move.\n")
 
     close("bob")
     gather(["cat"])
@@ -291,7 +292,7 @@ test "a player who joins as the last one quits has a working meadow" with scenar
       () => tasks.all(() => send("ann", "quit\n"), () => send("bob", "join bob\n")),
     )
     expect farewell.ends_with("Goodbye.\n") and welcome.contains("bob has joined.")
-    expect send("bob", "start 7\n").ends_with("@1 bob is on h3.\nTurn 1: bob to move.\n")
+    expect send("bob", "start 7\n").ends_with("@1 bob is on h3.\nTurn 1 of 60: bob to move.\n")
   })
 }
 
@@ -300,7 +301,7 @@ test "a rider who disconnects is out, and whoever takes the name only watches" w
     start_race()
     close("ann")
     expect receive("bob")
-      == "ann has left.\nann's horse retires from the race.\nTurn 1: bob to move.\n"
+      == "ann has left.\nann's horse retires from the race.\nTurn 1 of 60: bob to move.\n"
     gather(["ann"])
     expect send("ann", "plant a1\n") == "You're watching this race, and will ride in the next.\n"
     expect send("bob", "retire\n").contains("Every horse has retired, and nobody wins.\n")
@@ -319,7 +320,7 @@ test "a rider who stalls can be timed out, and each turn has a fresh clock" with
     _ = send("bob", "try plant a2\n")
     wait(10s)
     expect send("ann", "timeout\n")
-      == "ann calls a timeout on bob.\nbob's horse retires from the race.\nTurn 2: ann to move.\n"
+      == "ann calls a timeout on bob.\nbob's horse retires from the race.\nTurn 2 of 60: ann to move.\n"
     expect send("bob", "timeout\n").contains("ann still has ")
   })
 }
@@ -345,7 +346,7 @@ test "a rider whose turn comes because another disconnects has three minutes" wi
     start_race()
     wait(10m)
     close("ann")
-    expect receive("bob").ends_with("Turn 1: bob to move.\n")
+    expect receive("bob").ends_with("Turn 1 of 60: bob to move.\n")
     wait(170s)
     expect send("bob", "timeout\n").starts_with("bob still has ")
     wait(10s)
@@ -353,21 +354,25 @@ test "a rider whose turn comes because another disconnects has three minutes" wi
   })
 }
 
-test "the longest news, of a field full of poles, reaches a watcher unasked" with scenarios {
+test "the longest news, of 60 poles and six long names, reaches the others unasked" with scenarios {
   with_server(() => {
-    gather(["ann"])
-    _ = send("ann", "start 7\n")
-    for column in 1..=33 {
-      _ = send("ann", "abcdefghijklmno".char_list().map(row => "plant {row}{column}\n").join(""))
+    riders = ["a", "b", "c", "d", "e", "f"].map(letter => letter.repeat(16))
+    gather(riders.map(rider => rider[..]))
+    _ = send(riders[0], "start 7\n")
+
+    // These poles are too far off to move a horse, so all six tie.
+    var news: Text = ""
+    for turn in 0..60 {
+      for rider in riders { _ = receive(rider) }
+      news =
+        send(riders[turn % 6], "plant {field.row_letter(turn % 15)}{[25, 26, 28, 29][turn / 15]}\n")
     }
 
-    gather(["bob"])
-    _ = receive("ann")
-    news = send("ann", "pull o33\n")
-    expect receive("bob") == news
+    expect news.contains("A dead heat! {riders.join(" and ")} are nearest the hills.\n")
+    for rider in riders[..5] { expect receive(rider) == news }
 
     // No one piece of news comes near to filling an outbox, so only a backlog can end a connection.
-    expect 3000 < news.size < 4096
+    expect 2200 < news.size < 4096
   })
 }
 
@@ -388,7 +393,7 @@ fn race_past_bob(turn_count: Int) -> Text {
 test "a player who stops reading is dropped, and the race goes on" with scenarios {
   with_server(() => {
     news = race_past_bob(58)
-    expect news.ends_with("Turn 59: ann to move.\n")
+    expect news.ends_with("Turn 59 of 60: ann to move.\n")
 
     wait(2m)
     expect receive("ann") == "bob has left.\n"

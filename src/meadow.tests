@@ -26,6 +26,11 @@ fn Meadow.act_if_present(edit self, who: Who, action: Action, now: MonotonicTime
   if @players.has(Name(who.name)) { _ = @act(Name(who.name), action, 7, now) }
 }
 
+// The lines that can outgrow 80 columns with three short names.
+fn is_long_list(line: Str) -> Bool {
+  line.starts_with("Poles") or line.starts_with("Night falls after 60 turns. A dead heat!")
+}
+
 test "a race never waits for someone who has gone, and can always be drawn" (steps: List<Step>) {
   var now = Clock.monotonic()
   var meadow = Meadow(now)
@@ -44,7 +49,7 @@ test "a race never waits for someone who has gone, and can always be drawn" (ste
 
     race = meadow.race else panic("a race was started")
     expect race.is_over() or race.horses.all(horse => meadow.players.has(Name(horse.rider)))
-    expect meadow.look().lines().all(line => line.size <= 80 or line.starts_with("Poles"))
+    expect meadow.look().lines().all(line => line.size <= 80 or is_long_list(line))
   }
 }
 

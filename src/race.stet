@@ -3,6 +3,9 @@ import ./field { Field, Terrain }
 import ./geometry { Square }
 import ./swing { Swing }
 
+// Night falls after this many turns, which one to six riders can share equally.
+pub const turn_limit = 60
+
 pub data Horse { number: Int, rider: Text, square: Square }
 pub type Move = plant(Square) | pull(Square)
 
@@ -23,9 +26,10 @@ pub type Race {
   pub readonly horses: List<Horse>,       // in the order that their riders take turns
   pub readonly poles: List<Square> = [],  // oldest first
   pub readonly turn_number: Int = 1,
-  next: Size = 0,  // the index of the horse whose rider moves next
+  starter_count: Size,  // how many riders began the race
+  next: Size = 0,       // the index of the horse whose rider moves next
 }
-  claim @turn_number >= 1
+  claim 0 <= @turn_number - 1 <= 60  // No race goes past its 60th turn.
   claim @horses.is_empty() or @next < @horses.size
   claim every horse in @horses { not field.is_obstacle(@land.terrain(horse.square)) }
   claim every pole in @poles { @land.terrain(pole) == :open }
@@ -52,7 +56,7 @@ pub fn Race.new(take land: Field, riders: [Text]) -> Race {
     horse.rider == riders[index] and horse.square.column == field.start_column
   }
 
-  claim result.rider_to_move() == riders.first()
+  claim result.rider_to_move() == riders.first() and result.starter_count == riders.size
 
   var horses = List<Horse>()
   for index, rider in riders {
@@ -68,23 +72,47 @@ pub fn Race.new(take land: Field, riders: [Text]) -> Race {
     })
   }
 
-  Race { land, horses }
+  Race { land, horses, starter_count: riders.size }
 }
 
-// The horses that have reached the hills. Several are a dead heat, since all swing at once.
-pub fn Race.winners(self) -> List<Horse> {
-  claim every horse: Horse {
-    result.has(horse) == (@horses.has(horse) and @land.terrain(horse.square) == :hills)
-  }
+spec fn Race.has_horse_in_hills(self) -> Bool {
+  any horse in @horses { @land.terrain(horse.square) == :hills }
+}
 
+fn Race.horses_in_hills(self) -> List<Horse> {
   @horses.filter(horse => @land.terrain(horse.square) == :hills)
 }
 
-pub fn Race.is_over(self) -> Bool {
-  claim result
-    == (@horses.is_empty() or any horse in @horses { @land.terrain(horse.square) == :hills })
+// A race that's won in the hills on its last turn ends in daylight.
+pub fn Race.has_night_fallen(self) -> Bool {
+  claim result == (@turn_number - 1 == 60 and not @has_horse_in_hills())
 
-  @horses.is_empty() or not @winners().is_empty()
+  @turn_number > turn_limit and @horses_in_hills().is_empty()
+}
+
+// The horses that have won, in riding order. Several are a dead heat, since all swing at once.
+pub fn Race.winners(self) -> List<Horse> {
+  claim every horse: Horse {
+    result.has(horse)
+      == (@horses.has(horse)
+        and if @has_horse_in_hills() {
+          @land.terrain(horse.square) == :hills
+        } else {
+          @has_night_fallen()
+            and @starter_count >= 2
+            and every rival in @horses { rival.square.column <= horse.square.column }
+        })
+  }
+
+  if not @has_night_fallen() { return @horses_in_hills() }
+  if @starter_count < 2 { return [] }  // A rider who started alone has nobody to beat.
+  @horses.filter(horse => @horses.all(rival => rival.square.column <= horse.square.column))
+}
+
+pub fn Race.is_over(self) -> Bool {
+  claim result == (@horses.is_empty() or @has_horse_in_hills() or @turn_number - 1 == 60)
+
+  @horses.is_empty() or not @horses_in_hills().is_empty() or @has_night_fallen()
 }
 
 // Whose turn it is, or none once the race is over.
@@ -129,6 +157,7 @@ pub fn Race.play(edit self, rider: Str, move: Move) -> List<Stride> fails Refusa
   claim succeeds == ((old self).rider_to_move() == rider and (old self).allows(move))
   claim if fails { identical(self, old self) }
   claim identical(@land, old @land) and @horses.size == (old @horses).size
+  claim @starter_count == old @starter_count
 
   // Exactly one pole comes or goes, and the others keep their order of age.
   claim if succeeds {
@@ -153,8 +182,9 @@ pub fn Race.play(edit self, rider: Str, move: Move) -> List<Stride> fails Refusa
   claim if succeeds { @next == (old @next + 1) % @horses.size }
   claim if succeeds { @turn_number == old @turn_number + 1 }
 
-  // Once a horse is in the hills, nobody can overtake it or swing it out again.
+  // Once a horse has won, nobody can overtake it or swing it back. Nor does anyone ride by night.
   claim if not (old self).winners().is_empty() { identical(self, old self) }
+  claim if (old self).is_over() { identical(self, old self) }
 
   if @refusal(rider, move) is some(refusal) { fail refusal }
   match move {
@@ -178,11 +208,12 @@ pub fn Race.after_move(self, rider: Str, move: Move) -> (Race, List<Stride>) fai
 
 fn Stride.horse_after(self) -> Horse { Horse { ..@horse, square: @swing.end(@horse.square) } }
 
-// Takes a rider's horse off the field. The others still have to reach the hills to win.
+// Takes a rider's horse off the field. The others still have to ride on to win.
 pub fn Race.retire(edit self, rider: Str) fails Refusal {
   claim succeeds == (not (old self).is_over() and (old self).has_rider(rider))
   claim if fails { identical(self, old self) }
   claim identical(@land, old @land) and @poles == old @poles
+  claim @turn_number == old @turn_number and @starter_count == old @starter_count
   claim if succeeds {
     any index, horse in old @horses {
       horse.rider == rider and @horses == (old @horses).without(index)

@@ -17,7 +17,7 @@ fn race_from(places: [Str]) -> Race {
     square: at(places[i]),
   })
 
-  Race { land: Field {}, horses }
+  Race { land: Field {}, horses, starter_count: horses.size }
 }
 
 expect Race(Field {}, ["a"]).places() == ["h3"]
@@ -102,6 +102,48 @@ test "just the horses in the hills are announced, wherever they come in the orde
   var race = race_from(places)
   _ = race.play("ann", :plant(at("f32")))
   expect commentary.status(race) == "{ending}\nType start for a new race.\n"
+}
+
+// Plants and pulls up a pole so far away that the fence blocks every horse in these tests.
+fn Race.mark_time(edit self, turn_count: Int) {
+  for _ in 0..turn_count {
+    rider = @rider_to_move() else panic("the race ended early")
+    _ = @play(rider, if @poles.has(at("o33")) { :pull(at("o33")) } else { :plant(at("o33")) })
+  }
+}
+
+test "at nightfall the highest column wins, whatever the row, and ties are named in order" {
+  (places, ending) = each(
+    (["a4", "o3", "h3"], "ann's horse is nearest the hills. ann wins!"),
+    (["h3", "a9", "o10"], "cat's horse is nearest the hills. cat wins!"),
+    (["h5", "h5"], "A dead heat! ann and bob are nearest the hills."),
+    (["o5", "h4", "h5", "a5"], "A dead heat! ann and cat and dan are nearest the hills."),
+  )
+  var race = race_from(places)
+  race.mark_time(59)
+  expect race.winners().is_empty() and not race.is_over()
+  race.mark_time(1)
+  expect commentary.status(race)
+    == "Night falls after 60 turns. {ending}\nType start for a new race.\n"
+  expect race.play("ann", :plant(at("a1"))) fails :race_over
+  expect race.retire("ann") fails :race_over
+}
+
+test "the swings of the 60th turn count at nightfall" {
+  var race = race_from(["h3", "a5"])
+  race.mark_time(58)
+  _ = race.play("ann", :plant(at("o33")))
+  _ = race.play("bob", :plant(at("f5")))
+  expect race.places() == ["h7", "a5"]
+  expect race.winners().map(horse => horse.rider) == ["ann"]
+}
+
+test "horses that land in the hills in the 60th turn share the win, whatever their columns" {
+  var race = race_from(["h30", "i30"])
+  race.mark_time(59)
+  _ = race.play("bob", :plant(at("f32")))
+  expect race.places() == ["h34", "h35"]
+  expect commentary.status(race).starts_with("A dead heat after 60 turns! ann and bob reach")
 }
 
 test "horses that share a square are drawn in its two characters" {

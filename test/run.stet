@@ -1,4 +1,4 @@
-// Checks the built server on real sockets: many full meadows at once, and a field full of poles.
+// Checks the built server on real sockets: many full meadows at once, and a pole on every square.
 // It's run with the program's path in PROGRAM and a free port in PORT.
 import exec
 import net
@@ -7,6 +7,7 @@ import tasks
 
 const meadow_count = 50
 const rider_count = 6
+const turn_limit = 60
 
 fn read_until(client: net.Conn, is_complete: fn(Str) -> Bool) -> Text {
   var text: Text = ""
@@ -18,10 +19,19 @@ fn read_until(client: net.Conn, is_complete: fn(Str) -> Bool) -> Text {
   text
 }
 
-fn read_turn(client: net.Conn) -> Text { read_until(client, text => text.ends_with(" to move.\n")) }
+fn is_turn(text: Str) -> Bool {
+  text.ends_with(" to move.\n") or text.ends_with("a new race.\n")
+}
 
-// Fills a meadow and tries to plant on each square of the first columns. Returns how many poles
-// went in, having checked that every rider saw the same thing after each.
+fn read_turn(client: net.Conn) -> Text { read_until(client, is_turn) }
+
+fn start_race(riders: [net.Conn]) {
+  riders[0].add("start 7\n".bytes)
+  for rider in riders { _ = read_turn(rider) }
+}
+
+// Fills a meadow and tries to plant on each square of the first columns, with a new race after each
+// nightfall. Returns how many poles went in, having checked that every rider saw the same thing.
 fn plant_columns(port: net.Port, meadow: Int, column_count: Int) -> Int {
   var riders = List<net.Conn>()
   for seat in 0..rider_count {
@@ -31,20 +41,23 @@ fn plant_columns(port: net.Port, meadow: Int, column_count: Int) -> Int {
     riders.push(rider)
   }
 
-  riders[0].add("start 7\n".bytes)
-  for rider in riders { _ = read_turn(rider) }
+  start_race(riders)
 
   var planted = 0
   for column in 1..=column_count {
     for row in "abcdefghijklmno".chars {
-      seat = planted % rider_count
+      seat = (planted + planted / turn_limit) % rider_count  // Each race has a new first rider.
       riders[seat].add("plant {row}{column}\n".bytes)
-      news = read_until(riders[seat], text => text.ends_with(" to move.\n") or is_refusal(text))
+      news = read_until(riders[seat], text => is_turn(text) or is_refusal(text))
       if is_refusal(news) { continue }
       planted += 1
       for other, rider in riders {
         if other != seat and read_turn(rider) != news { panic("riders saw different turns") }
       }
+
+      is_night = news.contains("Night falls after 60 turns. ")
+      if is_night != (planted % turn_limit == 0) { panic("after {planted} poles: {news}") }
+      if is_night { start_race(riders) }
     }
   }
 
