@@ -101,6 +101,20 @@ test "a player who is silent for an hour gives up their seat" with scenarios {
   })
 }
 
+test "a watcher who is silent for an hour is dropped, even while news is coming" with scenarios {
+  with_server(() => {
+    gather(["ann"])
+    _ = send("ann", "start 7\n")
+    gather(["cy"])
+    wait(59m)
+    _ = receive("ann")
+    expect send("ann", "plant a1\n") == receive("cy")
+    wait(2m)
+    expect receive("cy") == "You have been silent for too long. Goodbye.\n"
+    expect receive("ann") == "cy has left.\n"
+  })
+}
+
 test "news doesn't disturb a line that's half typed, however long the pause" with scenarios {
   with_server(() => {
     gather(["ann"])
@@ -446,6 +460,22 @@ test "a rider who stalls can be timed out, and each turn has a fresh clock" with
     expect send("ann", "timeout\n")
       == "ann calls a timeout on bob.\nbob's horse retires from the race.\nTurn 2 of 60: ann to move.\n"
     expect send("bob", "timeout\n").contains("ann still has ")
+  })
+}
+
+test "a watcher's timeout is refused privately for 15 minutes of each turn" with scenarios {
+  with_server(() => {
+    gather(["ann", "bob", "cat"])
+    _ = send("ann", "start 7\n")
+    gather(["dan"])
+    for rider in ["ann", "bob"] {
+      _ = receive("cat")
+      wait(890s)
+      expect send("dan", "timeout\n").starts_with("{rider} still has ") and receive("cat") == ""
+      wait(10s)
+      news = send("dan", "timeout\n")
+      expect news.starts_with("dan calls a timeout on {rider}.\n") and receive("cat") == news
+    }
   })
 }
 

@@ -11,6 +11,10 @@ const max_players = 6
 // can take as long as they like.
 const thinking_time = 3m
 
+// A watcher waits longer, so that a stranger can't walk in on friends who have paused and soon end
+// their race.
+const watcher_wait = 15m
+
 pub type Meadow {
   pub readonly players: List<Name> = [],  // in the order that they'll ride in the next race
   race: Race? = none,                     // the latest race, which may be over
@@ -90,7 +94,8 @@ spec fn Meadow.accepts(self, name: Name, action: Action, now: MonotonicTime) -> 
     :play(move) => race.rider_to_move() == name and race.allows(move)
     :preview(_) | :look => false
     :retire => not race.is_over() and race.has_rider(name)
-    :timeout => not race.is_over() and now - @turn_began >= 3m
+    :timeout => not race.is_over()
+      and now - @turn_began >= if race.has_rider(name) or race.horses.size == 1 { 3m } else { 15m }
   }
 }
 
@@ -130,6 +135,13 @@ pub fn Meadow.act(
   claim if is_accepted and action is :retire { @has_retired(old self, name, now) }
   claim if is_accepted and action is :timeout and old @race is some(before) {
     before.rider_to_move() is some(rider) and @has_retired(old self, rider, now)
+  }
+
+  // For a turn's first 15 minutes, nothing that a watcher types can disturb a race between rivals.
+  claim if old @race is some(before) and not before.is_over() and before.horses.size >= 2 {
+    if now - old @turn_began < 15m and every horse in before.horses { horse.rider != name } {
+      identical(self, old self)
+    }
   }
 
   match action {
@@ -195,13 +207,18 @@ fn Meadow.retire(edit self, name: Str, now: MonotonicTime) -> Text fails Refusal
   "{name}'s horse retires from the race.\n{commentary.status(race)}"
 }
 
+// How long a turn has to last before this player may call a timeout.
+fn timeout_wait(race: Race, caller: Name) -> Duration {
+  if race.horses.size >= 2 and not race.has_rider(caller) { watcher_wait } else { thinking_time }
+}
+
 fn Meadow.call_timeout(edit self, caller: Name, now: MonotonicTime) -> Reply fails Refusal {
   // No rider is put out before their time is up.
   claim if now - old @turn_began < thinking_time { identical(self, old self) }
 
   race = @race else fail Refusal.race_over
   rider = race.rider_to_move() else fail Refusal.race_over
-  time_left = thinking_time - (now - @turn_began)
+  time_left = timeout_wait(race, caller) - (now - @turn_began)
   if time_left > 0s {
     seconds = time_left.micros().ceil_div(1_000_000)
     return :to_player("{rider} still has {seconds.with_noun("second", "seconds")}.\n")

@@ -83,6 +83,50 @@ test "a timeout that comes too soon says how long is left, rounded up" {
     == :to_player("ann still has {left} seconds.\n")
 }
 
+test "a latecomer waits longer than a rider, until one horse is left" {
+  began = Clock.monotonic()
+  var meadow = meadow_of(["ann", "bob"], began)
+  _ = meadow.act("ann", :start(7), 0, began)
+  _ = meadow.join("cy")
+  expect meadow.act("cy", :timeout, 0, began + 3m) == :to_player("ann still has 720 seconds.\n")
+  expect meadow.act("bob", :timeout, 0, began + 3m) == timeout_news("bob", "ann", "bob")
+  expect meadow.act("cy", :timeout, 0, began + 6m - 1ms) == :to_player("bob still has 1 second.\n")
+  expect meadow.act("cy", :timeout, 0, began + 6m) is :to_everyone(news)
+    and news.starts_with("cy calls a timeout on bob.\nbob's horse retires from the race.\n")
+}
+
+fn timeout_news(caller: Str, rider: Str, next: Str) -> Reply {
+  :to_everyone(
+    "{caller} calls a timeout on {rider}.\n{rider}'s horse retires from the race.\n"
+      + "Turn 1 of 60: {next} to move.\n"
+  )
+}
+
+test "a rider who is out waits exactly 15 minutes, even after leaving and coming back" {
+  began = Clock.monotonic()
+  var meadow = meadow_of(["ann", "bob", "cy"], began)
+  _ = meadow.act("ann", :start(7), 0, began)
+  _ = meadow.act("cy", :retire, 0, began)
+  if each(false, true) {
+    _ = meadow.leave("cy", began + 5m)
+    _ = meadow.join("cy")
+  }
+
+  expect meadow.act("cy", :timeout, 0, began + 15m - each(1s, 1ms))
+    == :to_player("ann still has 1 second.\n")
+  expect meadow.act("cy", :timeout, 0, began + 15m) == timeout_news("cy", "ann", "bob")
+}
+
+test "a watcher's wait shortens as the last rival goes, on the clock that was running" {
+  began = Clock.monotonic()
+  var meadow = meadow_of(["ann", "bob"], began)
+  _ = meadow.act("ann", :start(7), 0, began)
+  _ = meadow.join("cy")
+  expect meadow.act("cy", :timeout, 0, began + 2m) == :to_player("ann still has 780 seconds.\n")
+  _ = meadow.leave("bob", began + 2m)
+  expect meadow.act("cy", :timeout, 0, began + 2m) == :to_player("ann still has 60 seconds.\n")
+}
+
 // The two characters that the picture in `text` has for a square.
 fn mark_in(text: Str, square: Square) -> Text {
   letter = field.row_letter(square.row)
