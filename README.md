@@ -7,6 +7,10 @@ quarter turn counterclockwise around the pole nearest to it, and the older pole 
 whose arc meets a hedge, a pond or the fence around the field stays where it was. The first horse to
 land in the hills wins, and horses that get there in the same turn share a dead heat.
 
+Night falls after 60 turns. If no horse has landed in the hills by then, the horse in the
+highest-numbered column wins, and horses in the same column share the win. A rider who started alone
+doesn't win at nightfall.
+
 ## Running it
 
     stet build
@@ -52,10 +56,10 @@ From there, `plant d17`, `plant d32` and `plant e28` reach the hills.
 | `try plant SQUARE`, `try pull SQUARE` | Shows you alone what that move would do now |
 | `look` | Draws the field again |
 | `retire` | Takes your horse out of the race |
-| `timeout` | Retires the horse of a rider who has spent 3 minutes on this turn |
+| `timeout` | Retires the horse of the rider to move, once the turn has lasted 3 minutes. While two or more horses are racing, someone with no horse in the race has to wait 15 minutes |
 | `help`, `quit` | Shows the rules, or leaves |
 
-NOTES.md has the finer rules, and the questions that SPEC.md leaves open.
+NOTES.md has the finer rules.
 
 ## What's proved
 

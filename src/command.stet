@@ -40,6 +40,14 @@ pub const help = """
   carries your horse 6 columns, dipping south on the way. Poles stay until
   they're pulled up, so a horse keeps circling one until another is nearer.
 
+  Night falls after 60 turns. If no horse has reached the hills, the one furthest
+  east wins, and horses in the same column share the win. A rider who started
+  alone doesn't win at nightfall.
+
+  A rider may call a timeout once a turn has lasted 3 minutes. A watcher has to
+  wait 15 minutes, or 3 if only one horse is left. Anyone who types nothing for
+  an hour is disconnected, even while watching.
+
   Commands:
     join NAME [MEADOW]  join a meadow, which is common unless you name another
     start [FIELD]       start a race for everyone there, on a new or numbered field
@@ -48,7 +56,7 @@ pub const help = """
     try plant SQUARE    see privately what a move would do now (also: try pull)
     look                draw the field again
     retire              take your horse out of the race
-    timeout             retire the horse of a rider who has taken over 3 minutes
+    timeout             retire the horse of a rider who has taken too long
     help, quit
 
   """

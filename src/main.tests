@@ -65,6 +65,15 @@ test "a visitor can make a typo, read the rules and quit without joining" with s
   })
 }
 
+test "help tells of nightfall, both waits and the silent hour" with scenarios {
+  with_server(() => {
+    help = send("visitor", "help\n")
+    for rule in ["Night falls after 60 turns", "3 minutes", "15 minutes", "an hour"] {
+      expect help.contains(rule)
+    }
+  })
+}
+
 test "a line can have 256 bytes and no more, before joining and after" with scenarios {
   with_server(() => {
     if each(false, true) { gather(["ann"]) }
