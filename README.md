@@ -73,7 +73,11 @@ Of a race:
 - A move is accepted exactly when it's that rider's turn, and it plants on a free square of open
   country or pulls up a pole that's there. It changes only that pole, and passes the turn on.
 - Nobody has two horses. Retiring takes out just that rider's horse, and costs nobody else a turn.
-- The winners are exactly the horses in the hills. Once there's one, nothing changes that race.
+- Only an accepted move counts as a turn. No race goes past its 60th, and night never falls sooner.
+- If any horse is in the hills, the winners are exactly the horses there. Otherwise, at nightfall in
+  a race that began with two or more riders, they're exactly the horses furthest east of those still
+  racing. Nobody else ever wins.
+- Once a race is over, nothing changes it or its winners.
 - No field has an obstacle on its start line or in its hills.
 
 Of a meadow:
@@ -84,7 +88,10 @@ Of a meadow:
 - A race can't be started while one is under way. A new one has every player in it, and its first
   rider goes to the back of the line for the next.
 - The clock restarts when a race starts, after a move, and when the rider to move goes out, and at
-  no other time. Once 3 minutes are on it, and not before, a timeout retires the rider to move.
+  no other time. Once the caller's wait is on it, and not before, a timeout retires the rider to
+  move. That's 15 minutes for a watcher while two or more horses are racing, and otherwise 3.
+- While two or more horses are racing, no command of a watcher's changes the race in the first
+  15 minutes of a turn.
 - A meadow lets a player in exactly when the name is free there and it has fewer than six. A race
   under way never has the horse of a player who has left.
 
@@ -109,11 +116,12 @@ and undo its command.
 - That `start` alone draws a new field, and that the number it announces gives the same field again.
   That the horses start on different squares.
 - Reading commands, and turning the proved reports into words and a picture, which includes naming
-  the winner. Generated races of six read the horses and poles back from what players are sent.
+  the winners in riding order and counting the seconds that a caller has to wait. Generated races of
+  six read the horses and poles back from what players are sent.
 - That the server gives a meadow the real time and keeps its changes, and the news of a newcomer.
 - Sending the queued news, freeing a seat when its connection ends, the limits on a connection, and
   players who act at once or stop reading. test/run.stet runs the built server with 300 players,
-  and fills a field with poles.
+  whose races go on to nightfall and try a pole on every square.
 
 Turning newcomers away from a full server is neither proved nor tested.
 
