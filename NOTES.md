@@ -18,6 +18,12 @@ None.
     in a race that began with two or more riders, they are exactly the horses furthest east.
 11. While two or more horses are racing, a watcher can't put a rider out before 15 minutes of that
     turn, and always can from then on.
+12. A computer rider plays by the same rules as I do, and its move is always the best by its style's
+    tests, which README.md lists.
+13. I never wait for a computer rider. Once a command or a departure has been dealt with, any race
+    under way has a person to move.
+14. Computer riders never cost a person a seat in the meadow or a ride in a race, and never keep a
+    meadow open.
 
 ## Other rules that a player would notice
 - Every swing is counterclockwise, and anyone may pull up any pole.
@@ -33,7 +39,19 @@ None.
 - Only a plant or a pull that goes ahead counts as one of the 60 turns. A try of the 60th ends nothing.
 - At nightfall only horses still in the race count, and rows don't matter. Horses in the same column
   share the win, and are named in riding order. A rider who started alone doesn't win at nightfall.
-- The first move goes to each player of a meadow in turn, from one race to the next.
+- A meadow's players wait in one line, which newcomers and computer riders join at the back. Every
+  list of players is in that order, and shows the styles. A race has all the people, and as many
+  computer riders as make six horses, earliest in line first. They ride in the line's order, and the
+  first rider goes to its back. A computer rider that's left out keeps its place.
+- People and computer riders can't share a name. An `invite` or a `dismiss` is refused privately, for
+  the first of these: a bad name, a bad style, a race under way, a name that's taken, five computer
+  riders already, or no computer rider of that name.
+- Computer riders count as riders for every rule, including nightfall and a watcher's wait. If no
+  person has a horse left, they finish the race at once. A `try` shows only the move tried.
+- In an unbroken run of computer turns, each gets only its move's line and the horses' lines, except
+  the last, which is reported in full, as is whatever led to the run. Even the longest run takes well
+  under a second, and disconnects nobody who keeps reading.
+- Someone who joins an empty meadow is told that they can invite a rival.
 - A watcher is anyone with no horse in the race: a latecomer, or a rider who is out. A rider may call
   a timeout after 3 minutes, and so may a watcher once just one horse is left. A call that's too early
   is answered privately, with the seconds that this caller still has to wait.
@@ -46,4 +64,4 @@ None.
 - The silent hour applies to a watcher in mid-race too, because that's what frees the seat of someone
   who has walked away.
 - A server that's short of connections or memory tells newcomers that it's full, and hangs up on them.
-- Nothing is saved. A meadow disappears with its last player, and a restart ends every race.
+- Nothing is saved. A meadow disappears with its last person, and a restart ends every race.
