@@ -26,8 +26,8 @@ pub type Race {
   pub readonly horses: List<Horse>,       // in the order that their riders take turns
   pub readonly poles: List<Square> = [],  // oldest first
   pub readonly turn_number: Int = 1,
-  starter_count: Size,  // how many riders began the race
-  next: Size = 0,       // the index of the horse whose rider moves next
+  starter_count: Size,          // how many riders began the race
+  pub readonly next: Size = 0,  // the index of the horse whose rider moves next
 }
   claim 0 <= @turn_number - 1 <= 60  // No race goes past its 60th turn.
   claim @horses.is_empty() or @next < @horses.size
@@ -143,6 +143,11 @@ fn Race.refusal(self, rider: Str, move: Move) -> Refusal? {
     return if @has_rider(rider) { :not_your_turn(to_move) } else { :not_racing }
   }
 
+  @move_refusal(move)
+}
+
+// What's wrong with a move, whoever makes it.
+pub fn Race.move_refusal(self, move: Move) -> Refusal? {
   match move {
     :plant(square) if @land.terrain(square) != :open => :not_open(@land.terrain(square))
     :plant(square) if @poles.has(square) => :pole_there

@@ -1,4 +1,5 @@
 import ./commentary
+import ./computer { Style, choose_move }
 import ./picture
 
 fn at(name: Str) -> Square {
@@ -8,7 +9,8 @@ fn at(name: Str) -> Square {
 fn Race.places(self) -> List<Text> { @horses.map(horse => field.square_name(horse.square)) }
 
 // A race on an empty field, with the horses of ann, bob and so on standing on these squares. Only
-// this module can place horses, so the tests of how unusual places are shown are here too.
+// this module can place horses, so the tests of how unusual places are shown, and of what a
+// computer rider does in them, are here too.
 fn race_from(places: [Str]) -> Race {
   riders = ["ann", "bob", "cat", "dan", "eve", "fay"]
   horses = List.filled_by(places.size, i => Horse {
@@ -174,4 +176,55 @@ test "a horse that lands between a pond and the northern fence can swing away" {
 
 test "a horse in the corner by the hills can swing away" {
   expect Race { ..race_from(["a33"]), land: field.generate(4) }.can_swing_away()
+}
+
+fn Race.after_choice(self, style: Style) -> Race {
+  (after, _) = @after_move(@rider_to_move() else panic("it's over"), choose_move(self, style))
+  after
+}
+
+fn Race.winning_riders(self) -> List<Text> { @winners().map(horse => horse.rider) }
+
+test "a computer rider wins alone if it can, and shares a win if it can't" {
+  style = each(Style.all)
+  expect race_from(["h32", "g32"]).after_choice(style).winning_riders() == ["ann"]
+  expect race_from(["h32", "h32"]).after_choice(style).winning_riders() == ["ann", "bob"]
+}
+
+test "a computer rider gives up its stride to stop a rival from winning, if it sees how" {
+  race = Race { ..race_from(["h12", "h33"]), poles: [at("f33")] }
+  expect not race.after_choice(each(Style.steady, Style.sly)).is_over()
+  expect race.after_choice(:gentle).winning_riders() == ["bob"]
+}
+
+// A pole that swings both of these horses leaves bob's one column further east.
+test "in the 60th turn a computer rider would rather lead than go far" {
+  race = race_from(["h3", "i3"])
+  by_day = Race { ..race, turn_number: 59 }.after_choice(:steady)
+  by_night = Race { ..race, turn_number: 60 }.after_choice(:steady)
+  expect by_night.winning_riders() == ["ann"]
+  expect by_night.horses[0].square.column < by_day.horses[0].square.column
+}
+
+test "a sly rider with no rival left rides as a steady one does" {
+  race = Race { ..race_from(["h3"]), land: field.generate(7), starter_count: 2 }
+  expect choose_move(race, :sly) == choose_move(race, :steady)
+}
+
+test "of equal moves a computer rider takes the oldest pull, or else the first square" {
+  // Ponds on all four sides block every swing.
+  ponds = Set.of(["g10", "i10", "h9", "h11", "g9", "g11", "i9", "i11"].map(at))
+  race = Race { ..race_from(["h10"]), land: Field { ponds } }
+  expect choose_move(race, :steady) == :plant(at("a1"))
+  expect choose_move(race, :gentle) == :plant(at("f8"))
+
+  planted = Race { ..race, poles: ["j13", "k12", "j12", "f8"].map(at) }
+  expect choose_move(planted, :steady) == :pull(at("j13"))
+  expect choose_move(planted, :gentle) == :pull(at("j12"))
+}
+
+test "a gentle rider with no move near its horse considers them all" {
+  ponds = Set.of(["m31", "m32", "n31", "n32", "o31", "o32"].map(at))
+  race = Race { ..race_from(["o33", "n33", "m33"]), land: Field { ponds } }
+  expect choose_move(race, :gentle) == choose_move(race, :steady)
 }
