@@ -1,4 +1,5 @@
 // The lines that a player may type.
+import ./computer { Style }
 import ./field { FieldNumber }
 import ./geometry { Square }
 import ./race { Move }
@@ -16,13 +17,22 @@ fn is_name(word: Str) -> Bool {
 pub data Seat { meadow: Name, name: Name }
 
 // What a player can do once they're in a meadow.
-pub type Action = start(FieldNumber?) | play(Move) | preview(Move) | look | retire | timeout
+pub type Action =
+  | invite(Name, Style)
+  | dismiss(Name)
+  | start(FieldNumber?)
+  | play(Move)
+  | preview(Move)
+  | look
+  | retire
+  | timeout
 
 pub type Command = join(Seat) | act(Action) | help | quit
 
 pub table Mistake | advice: Str {
   unknown         | "That isn't a command. Type help for the list."
   bad_name        | "A name is 1 to 16 letters or digits."
+  bad_style       | "A style is gentle, steady or sly."
   bad_square      | "A square is a row from a to o and a column from 1 to 36, as in f12."
   bad_field       | "A field's number is from 0 to 999999."
 }
@@ -66,6 +76,9 @@ pub fn parse(line: Str) -> Command fails Mistake {
   match lower.words().list() {
     ["join", name] => :join(Seat { meadow: "common", name: parse_name(name) })
     ["join", name, meadow] => :join(Seat { meadow: parse_name(meadow), name: parse_name(name) })
+    ["invite", name] => :act(:invite(parse_name(name), :gentle))
+    ["invite", name, style] => :act(:invite(parse_name(name), parse_style(style)))
+    ["dismiss", name] => :act(:dismiss(parse_name(name)))
     ["start"] => :act(:start(none))
     ["start", number] => :act(:start(parse_field_number(number)))
     ["plant", square] => :act(:play(:plant(parse_square(square))))
@@ -83,6 +96,8 @@ pub fn parse(line: Str) -> Command fails Mistake {
 
 fn parse_name(word: Str) -> Name { Name.of(word) else fail Mistake.bad_name }
 
+fn parse_style(word: Str) -> Style { Style.from_name(word) else fail Mistake.bad_style }
+
 fn parse_square(word: Str) -> Square { field.parse_square(word) else fail Mistake.bad_square }
 
 fn parse_field_number(word: Str) -> FieldNumber {
@@ -98,4 +113,8 @@ expect parse(" JOIN  Ann ") == :join(Seat { meadow: "common", name: "ann" })
 expect parse("join ann Glen2") == :join(Seat { meadow: "glen2", name: "ann" })
 expect parse("join {"a".repeat(16)}") is :join(_)
 expect parse("join {each("a".repeat(17), "a:b", "zoë", "\u{1b}c")}") fails :bad_name
-expect parse(each("", "join", "gallop", "quit now")) fails :unknown
+expect parse("invite Dobbin") == :act(:invite("dobbin", :gentle))
+expect parse("invite Fox SLY") == :act(:invite("fox", :sly))
+expect parse("invite fox wild") fails :bad_style
+expect parse(each("invite a:b", "invite a:b wild", "dismiss a:b")) fails :bad_name
+expect parse(each("", "join", "gallop", "quit now", "invite", "dismiss fox sly")) fails :unknown

@@ -1,11 +1,13 @@
 // A meadow is where a few players meet to race.
 import ./command { Action, Name }
 import ./commentary
+import ./computer { Style }
 import ./field { FieldNumber }
 import ./picture
 import ./race { Move, Race, Refusal, Stride }
 
-const max_players = 6
+const max_people = 6
+const max_computers = 5
 
 // After this long, another player may call a timeout. Nothing happens unless one does, so friends
 // can take as long as they like.
@@ -15,22 +17,50 @@ const thinking_time = 3m
 // their race.
 const watcher_wait = 15m
 
+// A person has no style, and a computer rider has one.
+data Player { name: Name, style: Style? = none }
+
+fn Player.is_person(self) -> Bool { @style is none }
+
 pub type Meadow {
-  pub readonly players: List<Name> = [],  // in the order that they'll ride in the next race
-  race: Race? = none,                     // the latest race, which may be over
+  players: List<Player> = [],  // the line, in the order that they'll ride in the next race
+  race: Race? = none,          // the latest race, which may be over
   turn_began: MonotonicTime,
 }
-  claim @players.size <= max_players
+  claim @players.count(player => player.is_person()) <= max_people
+  claim @players.count(player => not player.is_person()) <= max_computers
   claim every later in 0..@players.size {
-    every earlier in 0..later { @players[earlier] != @players[later] }
+    every earlier in 0..later { @players[earlier].name != @players[later].name }
   }
 
   // A race never waits for someone who has gone.
   claim if @race is some(race) and not race.is_over() {
-    every horse in race.horses { @players.any(player => player == horse.rider) }
+    every horse in race.horses { @players.any(player => player.name == horse.rider) }
   }
 
 pub fn Meadow.new(now: MonotonicTime) -> Meadow { Meadow { turn_began: now } }
+
+fn Meadow.has_player(self, name: Str) -> Bool { @players.any(player => player.name == name) }
+
+pub fn Meadow.people(self) -> List<Name> {
+  @players.filter(player => player.is_person()).map(player => player.name)
+}
+
+fn Meadow.person_count(self) -> Int { @players.count(player => player.is_person()) }
+
+fn Meadow.computer_count(self) -> Int { @players.count(player => not player.is_person()) }
+
+fn Meadow.is_racing(self) -> Bool { @race is some(race) and not race.is_over() }
+
+fn Meadow.roll_call(self) -> Text {
+  entries = @players.map(player => {
+    if player.style is some(style) { "{player.name} ({style.name})" } else { "{player.name}" }
+  })
+
+  "Players: {entries.join(", ")}.\n"
+}
+
+const race_under_way = "A race is under way.\n"
 
 pub table JoinRefusal | advice: Str {
   name_taken          | "Someone in that meadow has that name. Choose another."
@@ -39,16 +69,16 @@ pub table JoinRefusal | advice: Str {
 
 // Returns the news for everyone in the meadow.
 pub fn Meadow.join(edit self, name: Name) -> Text fails JoinRefusal {
-  claim succeeds == (not (old @players).has(name) and (old @players).size < 6)
-  claim @players == if succeeds { old @players + [name] } else { old @players }
+  claim succeeds == (not (old self).has_player(name) and (old self).person_count() < 6)
+  claim @players == if succeeds { old @players + [Player { name }] } else { old @players }
 
   // A newcomer neither disturbs a race nor buys its rider any time.
   claim identical(@race, old @race) and @turn_began == old @turn_began
 
-  if @players.has(name) { fail JoinRefusal.name_taken }
-  if @players.size >= max_players { fail JoinRefusal.full }
-  @players.push(name)
-  "{name} has joined. Players: {@players.join(", ")}.\n"
+  if @has_player(name) { fail JoinRefusal.name_taken }
+  if @person_count() >= max_people { fail JoinRefusal.full }
+  @players.push(Player { name })
+  "{name} has joined. {@roll_call()}"
 }
 
 // What a player who has just joined should see.
@@ -64,7 +94,7 @@ pub fn Meadow.welcome(self) -> Text {
 pub fn Meadow.leave(edit self, name: Name, now: MonotonicTime) -> Text {
   // This runs as a connection ends, where a panic would leave the seat taken for good.
   claim never panics
-  claim @players == (old @players).filter(player => player != name)
+  claim @players == (old @players).filter(player => player.name != name)
 
   // Leaving is retiring. It can't undo a win, and a watcher's going makes no difference.
   claim if (old self).accepts(name, :retire, now) {
@@ -80,7 +110,7 @@ pub fn Meadow.leave(edit self, name: Name, now: MonotonicTime) -> Text {
     }
   }
 
-  @players.retain(player => player != name)
+  @players.retain(player => player.name != name)
   news
 }
 
@@ -88,13 +118,16 @@ pub type Reply = to_player(Text) | to_everyone(Text)
 
 // Whether an action goes ahead. A try or a look never does anything.
 spec fn Meadow.accepts(self, name: Name, action: Action, now: MonotonicTime) -> Bool {
-  race = @race else return action is :start(_)
   match action {
-    :start(_) => race.is_over()
-    :play(move) => race.rider_to_move() == name and race.allows(move)
+    :invite(guest, _) => not @is_racing() and not @has_player(guest) and @computer_count() < 5
+    :dismiss(guest) => not @is_racing()
+      and any player in @players { player.name == guest and not player.is_person() }
+    :start(_) => not @is_racing()
+    :play(move) => @race is some(race) and race.rider_to_move() == name and race.allows(move)
     :preview(_) | :look => false
-    :retire => not race.is_over() and race.has_rider(name)
-    :timeout => not race.is_over()
+    :retire => @race is some(race) and not race.is_over() and race.has_rider(name)
+    :timeout => @race is some(race)
+      and not race.is_over()
       and now - @turn_began >= if race.has_rider(name) or race.horses.size == 1 { 3m } else { 15m }
   }
 }
@@ -116,12 +149,23 @@ pub fn Meadow.act(
   // A race begins on the field that was asked for, with everyone in it and a fresh clock. Its first
   // rider goes to the back of the line for the next.
   claim if is_accepted and action is :start(number) {
-    identical(@race, some(Race(field.generate(number else fresh_field), old @players)))
+    identical(@race, some(Race(field.generate(number else fresh_field), (old self).people())))
       and @turn_began == now
       and @players == (old @players)[1..] + (old @players)[..1]
   }
 
-  claim if action is not :start(_) { @players == old @players }
+  // A computer rider joins the back of the line or leaves it, and the last race stays as it was.
+  claim if is_accepted and action is :invite(guest, style) {
+    identical(self, Meadow { ..old self, players: @players })
+      and @players == old @players + [Player { name: guest, style }]
+  }
+
+  claim if is_accepted and action is :dismiss(guest) {
+    identical(self, Meadow { ..old self, players: @players })
+      and @players == (old @players).filter(player => player.name != guest)
+  }
+
+  claim if action is :play(_) | :retire | :timeout { @players == old @players }
 
   // A move is one turn of the race, and restarts the clock. The news is of that very turn.
   claim if is_accepted and action is :play(move) and old @race is some(before) {
@@ -145,6 +189,8 @@ pub fn Meadow.act(
   }
 
   match action {
+    :invite(guest, style) => @invite(name, guest, style)
+    :dismiss(guest) => @dismiss(name, guest)
     :start(number) => @start(name, number else fresh_field, now)
     :play(move) => :to_everyone(@play(name, move, now))
     :preview(move) => :to_player(@preview(move))
@@ -156,21 +202,43 @@ pub fn Meadow.act(
   }
 }
 
+fn Meadow.invite(edit self, host: Name, guest: Name, style: Style) -> Reply {
+  if @is_racing() { return :to_player(race_under_way) }
+  if @has_player(guest) { return :to_player("{JoinRefusal.name_taken.advice}\n") }
+  if @computer_count() >= max_computers {
+    return :to_player("This meadow has five computer riders already.\n")
+  }
+
+  @players.push(Player { name: guest, style })
+  :to_everyone("{host} invites {guest}. {@roll_call()}")
+}
+
+fn Meadow.dismiss(edit self, host: Name, guest: Name) -> Reply {
+  if @is_racing() { return :to_player(race_under_way) }
+  if not @players.any(player => player.name == guest and not player.is_person()) {
+    return :to_player("There's no computer rider of that name.\n")
+  }
+
+  @players.retain(player => player.name != guest)
+  :to_everyone("{host} dismisses {guest}. {@roll_call()}")
+}
+
 fn Meadow.start(edit self, name: Name, number: FieldNumber, now: MonotonicTime) -> Reply {
   // Nobody can escape a losing race by starting another.
   claim if old @race is some(before) and not before.is_over() { identical(self, old self) }
 
-  if @race is some(current) and not current.is_over() {
-    return :to_player("A race is under way.\n")
-  }
+  if @is_racing() { return :to_player(race_under_way) }
 
-  race = Race(field.generate(number), @players)
+  riders = @people()
+  race = Race(field.generate(number), riders)
   news = "{name} starts a race on field {number}.\n{overview(race)}"
   @race = race
   @turn_began = now
 
   // Moving first is an advantage, so it goes to each player in turn.
-  first = @players.remove(0)
+  place =
+    @players.find_where(player => player.name == riders[0]) else panic("every rider is in the line")
+  first = @players.remove(place)
   @players.push(first)
   :to_everyone(news)
 }

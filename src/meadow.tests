@@ -23,7 +23,7 @@ fn Meadow.take_turn(edit self, number: Int, now: MonotonicTime) {
 }
 
 fn Meadow.act_if_present(edit self, who: Who, action: Action, now: MonotonicTime) {
-  if @players.has(Name(who.name)) { _ = @act(Name(who.name), action, 7, now) }
+  if @has_player(who.name) { _ = @act(Name(who.name), action, 7, now) }
 }
 
 // The lines that can outgrow 80 columns with three short names.
@@ -39,7 +39,7 @@ test "a race never waits for someone who has gone, and can always be drawn" (ste
   for step in steps {
     now = now + 1m
     match step {
-      :come(who) => if not meadow.players.has(Name(who.name)) { _ = meadow.join(Name(who.name)) }
+      :come(who) => if not meadow.has_player(who.name) { _ = meadow.join(Name(who.name)) }
       :go(who) => _ = meadow.leave(Name(who.name), now)
       :start(who) => meadow.act_if_present(who, :start(none), now)
       :retire(who) => meadow.act_if_present(who, :retire, now)
@@ -48,7 +48,7 @@ test "a race never waits for someone who has gone, and can always be drawn" (ste
     }
 
     race = meadow.race else panic("a race was started")
-    expect race.is_over() or race.horses.all(horse => meadow.players.has(Name(horse.rider)))
+    expect race.is_over() or race.horses.all(horse => meadow.has_player(horse.rider))
     expect meadow.look().lines().all(line => line.size <= 80 or is_long_list(line))
   }
 }

@@ -15,15 +15,15 @@ pub data Outbox { text: Text = "", is_last: Bool = false }
 pub shared port Shared = SharedState<State>
 
 pub type State { meadows: Table<Text, Meadow> = Table(), outboxes: Table<Seat, Outbox> = Table() }
-  // A meadow, and its last race, is kept only while someone is in it.
+  // A meadow, and its last race, is kept only while a person is in it.
   claim every name: Text {
-    if @meadows.get(name) is some(meadow) { not meadow.players.is_empty() }
+    if @meadows.get(name) is some(meadow) { not meadow.people().is_empty() }
   }
 
-  // Every player has an outbox, and nobody else has.
+  // Every person has an outbox, and nobody else has.
   claim every seat: Seat {
     @outboxes.has(seat)
-      == (@meadows.get(seat.meadow) is some(meadow) and meadow.players.has(seat.name))
+      == (@meadows.get(seat.meadow) is some(meadow) and meadow.people().has(seat.name))
   }
 
 fn State.visit_tables(edit self, edit visitor: Visitor) {
@@ -94,7 +94,7 @@ pub fn State.leave(edit self, edit tx: Tx, seat: Seat) {
   if not @outboxes.has(seat) { return }
   @outboxes.remove(seat)
   news = @meadows.at_to_edit(seat.meadow).leave(seat.name, Clock.monotonic())
-  if @meadows.at(seat.meadow).players.is_empty() { return @meadows.remove(seat.meadow) }
+  if @meadows.at(seat.meadow).people().is_empty() { return @meadows.remove(seat.meadow) }
   @tell_everyone(edit tx, seat.meadow, news)
 }
 
@@ -152,10 +152,10 @@ fn State.tell_everyone(edit self, edit tx: Tx, meadow: Name, text: Str) {
     }
   }
 
-  players = copy @meadows.at(meadow).players
-  for index, name in players {
+  people = @meadows.at(meadow).people()
+  for index, name in people {
     invariant every seat: Seat {
-      if seat.meadow == meadow and players[..index].has(seat.name) {
+      if seat.meadow == meadow and people[..index].has(seat.name) {
         @has_told(old self, seat, text)
       } else {
         @outboxes.get(seat) == (old @outboxes).get(seat)
