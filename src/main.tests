@@ -657,6 +657,128 @@ test "of a newcomer and two invitations that want one name at once, one gets it"
   })
 }
 
+// Has ann invite these computer riders, alone in a new meadow, and start a race on this field.
+fn race_against(guests: [Str], field_number: Int) -> Text {
+  gather(["ann"])
+  for guest in guests {
+    expect send("ann", "invite {guest}\n").starts_with("ann invites ")
+  }
+
+  send("ann", "start {field_number}\n")
+}
+
+fn moves_in(news: Str) -> List<Text> {
+  news.lines()
+    .filter(line => line.contains(" plants a pole at ") or line.contains(" pulls up the pole at "))
+    .map(line => "{line}")
+}
+
+fn picture_count(news: Str) -> Int { news.lines().count(line => line.starts_with("   1 2 3 ")) }
+
+test "a computer rider answers a move at once, in its own style" with scenarios {
+  with_server(() => {
+    (guest, pole, stride) = each(
+      ("dobbin", "j5", "@2 dobbin swings around j5 from l3 to l7.\n"),
+      ("dobbin steady", "a5", "@2 dobbin swings around a5 from l3 to c16.\n"),
+      ("dobbin sly", "e6", " from d9 to b5.\n@2 dobbin swings around e6 from l3 to h13.\n"),
+    )
+    expect race_against([guest], 7).ends_with("Turn 1 of 60: ann to move.\n")
+    tried = send("ann", "try plant a6\n")
+    expect picture_count(tried) == 1 and moves_in(tried).is_empty()
+
+    news = send("ann", "plant a6\n")
+    expect news.contains("@1 ann swings around a6 from d3 to d9.\n@2 dobbin stays on l3")
+    expect news.contains("Turn 2 of 60: dobbin to move.\ndobbin plants a pole at {pole}.\n")
+    expect news.contains(stride) and news.ends_with("Turn 3 of 60: ann to move.\n")
+  })
+}
+
+test "only the last computer turn of a run is reported in full" with scenarios {
+  with_server(() => {
+    _ = race_against(["dobbin", "Fox SLY"], 7)
+    news = send("ann", "plant o33\n")
+    expect picture_count(news) == 2 and news.count("Poles, oldest first: ") == 2
+    expect news.ends_with("Poles, oldest first: o33 f5 a13\nTurn 4 of 60: ann to move.\n")
+
+    run = (news.cut_text("Turn 2 of 60: dobbin to move.\n").1 else panic("no status")).lines()
+    expect run[0] == "dobbin plants a pole at f5." and run[4] == "fox plants a pole at a13."
+    expect run[1].starts_with("@1 ann ") and run[2].starts_with("@2 dobbin ")
+    expect run[3].starts_with("@3 fox ")
+    expect send("ann", "look\n")
+      .contains("@1 ann is on i7.\n@2 dobbin is on d7.\n@3 fox is on b20.")
+  })
+}
+
+fn is_dobbins_win(news: Str) -> Bool {
+  moves_in(news) == ["a5", "a24", "b29"].map(square => "dobbin plants a pole at {square}.")
+    and picture_count(news) == 1
+    and ends_race(news, "dobbin's horse reaches the hills after 3 turns. dobbin wins!")
+}
+
+test "a computer rider finishes the race alone, and rides first in the next" with scenarios {
+  with_server(() => {
+    _ = race_against(["dobbin steady"], 7)
+    run = send("ann", "retire\n")
+      .strip_prefix("ann's horse retires from the race.\nTurn 1 of 60: dobbin to move.\n")
+    expect is_dobbins_win(run else "")
+
+    news = send("ann", "start 7\n")
+    expect news.contains("Turn 1 of 60: dobbin to move.\ndobbin plants a pole at a17.\n")
+    expect news.contains("@1 dobbin swings around a17 from d3 to o20.\n")
+    expect news.ends_with("Turn 2 of 60: ann to move.\n")
+  })
+}
+
+test "a computer rider wins at nightfall, and the result outlasts it" with scenarios {
+  with_server(() => {
+    _ = race_against(["dobbin"], 4)
+    news = send("ann", "retire\n")
+    ending = "Night falls after 60 turns. dobbin's horse is nearest the hills. dobbin wins!"
+    expect moves_in(news).size == 60 and news.ends_with("{ending}\nType start for a new race.\n")
+    expect send("ann", "dismiss dobbin\n") == "ann dismisses dobbin. Players: ann.\n"
+    expect ends_race(send("ann", "look\n"), ending)
+  })
+}
+
+test "every turn of five sly riders is told" with scenarios {
+  with_server(() => {
+    _ = race_against(["a sly", "b sly", "c sly", "d sly", "e sly"], 7)
+    news = send("ann", "retire\n")
+    expect moves_in(news).size == 38 and news.count("\n@") == 38 * 5 and picture_count(news) == 1
+    expect news.ends_with(
+      "A dead heat after 38 turns! b and c reach the hills together.\nType start for a new race.\n"
+    )
+  })
+}
+
+test "a computer rider moves when the rider before it disconnects or is timed out" with scenarios {
+  with_server(() => {
+    _ = race_against(["dobbin steady"], 7)
+    gather(["cy"])
+    news = if each(false, true) {
+      close("ann")
+      receive("cy")
+    } else {
+      wait(15m)
+      send("cy", "timeout\n")
+    }
+
+    expect is_dobbins_win(news.cut_text("Turn 1 of 60: dobbin to move.\n").1 else "")
+    close("cy")
+    if not news.starts_with("ann has left.") { close("ann") }
+    expect send("new", "join dobbin\n").contains("\ndobbin has joined. Players: dobbin.\n")
+  })
+}
+
+test "a move and a rival's going, at once, leave a person to move" with scenarios {
+  with_server(() => {
+    gather(["ann", "bob"])
+    _ = send("ann", "invite dobbin\nstart 7\n") + receive("bob")
+    heard = send_at_once([("ann", "plant a6\n"), ("bob", "quit\n")])
+    expect moves_in(heard[0]).size == 2 and heard[0].ends_with("Turn 3 of 60: ann to move.\n")
+  })
+}
+
 test "a shutdown doesn't wait for an idle player" with scenarios {
   with_server(() => {
     gather(["ann"])

@@ -8,6 +8,7 @@ import ./race { Move, Race, Refusal, Stride }
 
 const max_people = 6
 const max_computers = 5
+const max_horses = 6
 
 // After this long, another player may call a timeout. Nothing happens unless one does, so friends
 // can take as long as they like.
@@ -223,19 +224,35 @@ fn Meadow.dismiss(edit self, host: Name, guest: Name) -> Reply {
   :to_everyone("{host} dismisses {guest}. {@roll_call()}")
 }
 
+// All the people, and as many computer riders as fit, in the line's order.
+fn Meadow.next_riders(self) -> List<Name> {
+  var riders = List<Name>(), spare_horses = max_horses - @person_count()
+  for player in @players {
+    if not player.is_person() {
+      if spare_horses == 0 { continue }
+      spare_horses -= 1
+    }
+
+    riders.push(player.name)
+  }
+
+  riders
+}
+
 fn Meadow.start(edit self, name: Name, number: FieldNumber, now: MonotonicTime) -> Reply {
   // Nobody can escape a losing race by starting another.
   claim if old @race is some(before) and not before.is_over() { identical(self, old self) }
 
   if @is_racing() { return :to_player(race_under_way) }
 
-  riders = @people()
-  race = Race(field.generate(number), riders)
-  news = "{name} starts a race on field {number}.\n{overview(race)}"
+  riders = @next_riders()
+  var race = Race(field.generate(number), riders)
+  var news = "{name} starts a race on field {number}.\n{overview(race)}"
+  news += ride_computers(edit race, @players)
   @race = race
   @turn_began = now
 
-  // Moving first is an advantage, so it goes to each player in turn.
+  // Moving first is an advantage, so it goes to each rider in turn.
   place =
     @players.find_where(player => player.name == riders[0]) else panic("every rider is in the line")
   first = @players.remove(place)
@@ -247,7 +264,8 @@ fn Meadow.play(edit self, name: Name, move: Move, now: MonotonicTime) -> Text fa
   edit race = @race else fail Refusal.race_over
   strides = race.play(name, move)
   @turn_began = now
-  turn_news(name, move, race, strides)
+  news = turn_news(name, move, race, strides)
+  news + ride_computers(edit race, @players)
 }
 
 // Arcs are hard to judge by eye, so anyone may try a move at any time, on a copy of the race.
@@ -272,7 +290,32 @@ fn Meadow.retire(edit self, name: Str, now: MonotonicTime) -> Text fails Refusal
   was_to_move = race.rider_to_move() == name
   race.retire(name)
   if was_to_move { @turn_began = now }
-  "{name}'s horse retires from the race.\n{commentary.status(race)}"
+  news = "{name}'s horse retires from the race.\n{commentary.status(race)}"
+  news + ride_computers(edit race, @players)
+}
+
+// The player whose turn it is, with their style, if that's a computer rider.
+fn computer_to_move(race: Race, players: [Player]) -> (Name, Style)? {
+  rider = try race.rider_to_move()
+  player = try players.first_where(player => player.name == rider)
+  (player.name, try player.style)
+}
+
+// Plays on until a person is to move or the race is over, and returns the news. Only the last turn
+// is reported in full, so that the rest doesn't scroll away or fill an outbox.
+fn ride_computers(edit race: Race, players: [Player]) -> Text {
+  var news: Text = ""
+  while computer_to_move(race, players) is some((rider, style)) {
+    move = computer.choose_move(race, style)
+    strides = race.play(rider, move) catch _ { panic("a computer rider's move is always legal") }
+    news += if computer_to_move(race, players) is none {
+      turn_news(rider, move, race, strides)
+    } else {
+      commentary.move(rider, move) + commentary.strides(race, strides)
+    }
+  }
+
+  news
 }
 
 // How long a turn has to last before this player may call a timeout.

@@ -203,3 +203,45 @@ test "players are shown where every horse and pole is" (number: FieldNumber, pla
     }
   }
 }
+
+// Starts a race, and retires every person from it. Returns its riders, in order.
+fn Meadow.hold_race(edit self, now: MonotonicTime) -> Text {
+  _ = @act("ann", :start(7), 0, now)
+  riders = (@race else panic("a race was started")).horses.map(horse => horse.rider).join(" ")
+  for name in @people() { _ = @act(name, :retire, 0, now) }
+  riders
+}
+
+test "every person rides, with as many computer riders as fit, and the first goes to the back" {
+  now = Clock.monotonic()
+  var meadow = meadow_of(["ann"], now)
+  _ = meadow.act("ann", :invite("dobbin", :gentle), 0, now)
+  _ = meadow.act("ann", :invite("fox", :sly), 0, now)
+  for name in ["bob", "cy", "di", "ed"] { _ = meadow.join(Name(name)) }
+  expect meadow.hold_race(now) == "ann dobbin bob cy di ed"
+  expect meadow.hold_race(now) == "dobbin bob cy di ed ann"
+  expect meadow.hold_race(now) == "fox bob cy di ed ann"
+  _ = meadow.join("flo")
+  expect meadow.hold_race(now) == "bob cy di ed ann flo"
+
+  // Computer riders that are left out keep their places, even at the front of the line.
+  for _ in 0..4 { _ = meadow.hold_race(now) }
+  expect meadow.hold_race(now) == "flo bob cy di ed ann"
+  expect meadow.roll_call() == "Players: dobbin (gentle), fox (sly), bob, cy, di, ed, ann, flo.\n"
+}
+
+test "a computer rider is a rival for a watcher's wait, and its move leaves a full clock" {
+  began = Clock.monotonic()
+  var meadow = meadow_of(["ann"], began)
+  _ = meadow.act("ann", :invite("dobbin", :steady), 0, began)
+  _ = meadow.act("ann", :start(7), 0, began)
+  _ = meadow.join("cy")
+  expect meadow.act("cy", :timeout, 0, began + 3m) == :to_player("ann still has 720 seconds.\n")
+  if each(false, true) {
+    expect meadow.act("cy", :timeout, 0, began + 15m) is :to_everyone(news)
+      and news.contains("dobbin's horse reaches the hills after 3 turns. dobbin wins!\n")
+  } else {
+    meadow.take_turn(5, began + 10m)
+    expect meadow.act("cy", :timeout, 0, began + 10m) == :to_player("ann still has 900 seconds.\n")
+  }
+}

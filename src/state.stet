@@ -93,8 +93,13 @@ pub fn State.leave(edit self, edit tx: Tx, seat: Seat) {
   // A cleanup that's interrupted runs again, so the player may be gone already.
   if not @outboxes.has(seat) { return }
   @outboxes.remove(seat)
+
+  // The meadow goes first, so that its computer riders don't finish a race that nobody will see.
+  if @meadows.at(seat.meadow).people().all(name => name == seat.name) {
+    return @meadows.remove(seat.meadow)
+  }
+
   news = @meadows.at_to_edit(seat.meadow).leave(seat.name, Clock.monotonic())
-  if @meadows.at(seat.meadow).people().is_empty() { return @meadows.remove(seat.meadow) }
   @tell_everyone(edit tx, seat.meadow, news)
 }
 
