@@ -53,7 +53,7 @@ fn is_near(move: Move, horse: Square) -> Bool {
 
 fn merit(race: Race, style: Style, move: Move) -> Merit {
   rider = race.horses[race.next].rider
-  (after, _) = race.after_move(rider, move) catch _ { panic("only legal moves are judged") }
+  after = race.position_after(move)
   winners = after.winners()
   outcome: Outcome = if winners.any(horse => horse.rider == rider) {
     if winners.size == 1 { :sole_win } else { :shared_win }

@@ -192,16 +192,25 @@ pub fn Race.play(edit self, rider: Str, move: Move) -> List<Stride> fails Refusa
   claim if (old self).is_over() { identical(self, old self) }
 
   if @refusal(rider, move) is some(refusal) { fail refusal }
+  before = @horses
+  @advance(move)
+  before.map(horse => Stride { horse, swing: swing.swing(@land, @poles, horse.square) })
+}
+
+fn Race.advance(edit self, move: Move) {
+  proved require not @is_over() and @allows(move)
+
   match move {
     :plant(square) => @poles.push(square)
     :pull(square) => @poles.retain(pole => pole != square)
   }
 
-  strides = @horses.map(horse => Stride { horse, swing: swing.swing(@land, @poles, horse.square) })
-  @horses = strides.map(stride => stride.horse_after())
+  for edit horse in @horses {
+    horse.square = swing.destination(@land, @poles, horse.square)
+  }
+
   @next = (@next + 1) % @horses.size
   @turn_number += 1
-  strides
 }
 
 // What `play` would make of this race, and what it would return.
@@ -211,7 +220,15 @@ pub fn Race.after_move(self, rider: Str, move: Move) -> (Race, List<Stride>) fai
   (race, strides)
 }
 
-fn Stride.horse_after(self) -> Horse { Horse { ..@horse, square: @swing.end(@horse.square) } }
+// The race after a legal move by the rider whose turn it is, without the cost of a report.
+pub fn Race.position_after(self, move: Move) -> Race {
+  proved require not @is_over() and @allows(move)
+  claim identical(result, @after_move(@horses[@next].rider, move).0)
+
+  var race = copy self
+  race.advance(move)
+  race
+}
 
 // Takes a rider's horse off the field. The others still have to ride on to win.
 pub fn Race.retire(edit self, rider: Str) fails Refusal {

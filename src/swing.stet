@@ -84,3 +84,14 @@ pub fn swing(land: Field, poles: [Square], start: Square) -> Swing {
 
   :completed(pole, quarter_turn(start, pole))
 }
+
+// Where `swing` leaves a horse. A computer rider asks this thousands of times in a turn, mostly of
+// long arcs that are slow to trace, so it first looks for any obstacle that's quick to find.
+pub fn destination(land: Field, poles: [Square], start: Square) -> Square {
+  claim result == swing(land, poles, start).end(start)
+
+  pole = poles[nearest_pole(poles, start) else return start]
+  is_plainly_blocked = not field.is_inside(quarter_turn(start, pole))
+    or land.hedges.any(hedge => geometry.is_on_arc(hedge, start, pole))
+  if is_plainly_blocked { start } else { swing(land, poles, start).end(start) }
+}

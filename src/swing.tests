@@ -39,3 +39,14 @@ test "the fence stops an arc that would leave the field and come back" {
 test "a horse that has landed on a pole spins where it is" {
   expect swing(open_country, [at("a1"), at("h3")], at("h3")) == :completed(at("h3"), at("h3"))
 }
+
+test "a horse's destination is where its swing ends, for a pole on any square" {
+  land = field.generate(7)
+  start = at(each("h3", "a14", "o20", "e33"))
+  for row in 0..field.height {
+    for column in 0..field.width {
+      poles = [Square { column, row }]
+      expect destination(land, poles, start) == swing(land, poles, start).end(start)
+    }
+  }
+}

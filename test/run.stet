@@ -1,4 +1,5 @@
-// Checks the built server on real sockets: many full meadows at once, and a pole on every square.
+// Checks the built server on real sockets: many full meadows at once, a pole on every square, and
+// the longest runs of computer turns.
 // It's run with the program's path in PROGRAM and a free port in PORT.
 import exec
 import net
@@ -68,6 +69,48 @@ fn is_refusal(text: Str) -> Bool {
   text.ends_with("\n") and (text.starts_with("A pole goes") or text.starts_with("There's a horse"))
 }
 
+fn join(port: net.Port, name: Str, meadow: Str) -> net.Conn {
+  client = net.connect("127.0.0.1", port)
+  client.add("join {name} {meadow}\n".bytes)
+  _ = read_until(client, text => text.contains(" has joined.") and text.ends_with(".\n"))
+  client
+}
+
+// Five sly riders with the longest names take all 60 turns on this field, if the host rides first.
+const longest_field = 203
+
+fn host_computers(port: net.Port, meadow: Str) -> net.Conn {
+  host = join(port, "host", meadow)
+  for letter in ["a", "b", "c", "d", "e"] { host.add("invite {letter.repeat(16)} sly\n".bytes) }
+
+  host.add("start {longest_field}\n".bytes)
+  _ = read_turn(host)
+  host
+}
+
+fn check_longest_run(port: net.Port) {
+  host = host_computers(port, "longest")
+  watchers = List.filled_by(5, seat => join(port, "w{seat}", "longest"))
+  began = Clock.monotonic()
+  host.add("quit\n".bytes)
+  for watcher in watchers {
+    news = read_until(watcher, text => text.ends_with("a new race.\n"))
+    if news.count("\n@") < 60 * 5 or not news.contains("Night falls") { panic("got: {news}") }
+  }
+
+  took = Clock.monotonic() - began
+  if took > 1s { panic("the longest run took {took}") }
+}
+
+// Together these runs have several times as much news as an outbox holds.
+fn check_many_runs(port: net.Port) {
+  host = host_computers(port, "many")
+  host.add("retire\nstart {longest_field}\n".repeat(30).bytes)
+  host.add("quit\n".bytes)
+  news = read_until(host, text => text.ends_with("Goodbye.\n"))
+  if news.count(" starts a race ") != 30 or news.contains("too far behind") { panic("got: {news}") }
+}
+
 fn main() {
   program = Env.get("PROGRAM") else panic("PROGRAM isn't set")
   port = settings.port("PORT") else panic("PORT isn't set")
@@ -81,6 +124,9 @@ fn main() {
   counts = tasks.map_index(meadow_count, i => plant_columns(port, i, if i == 0 { 33 } else { 4 }))
   if counts[0] < 430 { panic("only {counts[0]} poles were planted") }
   if counts[1..].any(count => count != counts[1]) { panic("the same race went differently") }
+
+  check_longest_run(port)
+  check_many_runs(port)
 
   if exec.stop(server, :term, 10s) is not :exited(0) { panic("the server didn't stop cleanly") }
 }
