@@ -50,14 +50,33 @@ From there, `plant d17`, `plant d32` and `plant e28` reach the hills.
 
 | Command | What it does |
 |-|-|
-| `join NAME [MEADOW]` | Joins a meadow of up to six players, which is `common` unless you name another |
-| `start [FIELD]` | Starts a race for everyone in the meadow, on a random field or a numbered one. Latecomers watch until the next |
+| `join NAME [MEADOW]` | Joins a meadow of up to six people, which is `common` unless you name another |
+| `invite NAME [STYLE]`, `dismiss NAME` | Adds a computer rider to the meadow, or sends one away, between races |
+| `start [FIELD]` | Starts a race for all the people in the meadow and the computer riders that fit, on a random field or a numbered one. Latecomers watch until the next |
 | `plant SQUARE`, `pull SQUARE` | Takes your turn. Squares run from `a1` to `o36` |
 | `try plant SQUARE`, `try pull SQUARE` | Shows you alone what that move would do now |
 | `look` | Draws the field again |
 | `retire` | Takes your horse out of the race |
 | `timeout` | Retires the horse of the rider to move, once the turn has lasted 3 minutes. While two or more horses are racing, someone with no horse in the race has to wait 15 minutes |
 | `help`, `quit` | Shows the rules, or leaves |
+
+## Computer riders
+
+A meadow holds five computer riders besides its people. A race has six horses at most, so they take
+the places that people leave. They move at once, and finish the race if no person has a horse left.
+
+| Style | The moves that it considers |
+|-|-|
+| `gentle`, the default | Those within 2 rows and 2 columns of its horse, or all of them if none is that near |
+| `steady`, `sly` | Every legal move |
+
+A computer rider judges each move by the position straight after that turn's swings. Each of these
+tests settles only the ties left by those above it, so the same moves always give the same race:
+
+1. Winning alone is best, then sharing a win, then the race going on, and last any other ending.
+2. For a sly rider with a rival still racing, the greatest lead in columns over the best of them.
+3. Its own horse in the highest column.
+4. A pull before a plant, the oldest pole, and the first square in the order a1, a2, ... a36, b1.
 
 NOTES.md has the finer rules.
 
@@ -127,6 +146,7 @@ Turning newcomers away from a full server is neither proved nor tested.
 
 ## The code
 
-The rules are in src/geometry.stet, field.stet, swing.stet and race.stet. picture.stet and
-commentary.stet show a race. command.stet reads a player's line, meadow.stet carries it out,
-state.stet holds the meadows and each player's news, and talk.stet serves a connection.
+The rules are in src/geometry.stet, field.stet, swing.stet and race.stet, and computer.stet chooses
+a computer rider's move. picture.stet and commentary.stet show a race. command.stet reads a player's
+line, meadow.stet carries it out, state.stet holds the meadows and each player's news, and talk.stet
+serves a connection.

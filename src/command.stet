@@ -58,8 +58,17 @@ pub const help = """
   wait 15 minutes, or 3 if only one horse is left. Anyone who types nothing for
   an hour is disconnected, even while watching.
 
+  Between races, anyone may invite up to five computer riders. They ride in the
+  places that people leave of a race's six, move at once, and look one turn ahead.
+  Each takes a win if it sees one, and otherwise follows its style:
+    gentle  gets as far east as it can with a pole near its horse (the default)
+    steady  gets as far east as it can with any pole
+    sly     gets as far ahead of its rivals as it can with any pole
+
   Commands:
     join NAME [MEADOW]  join a meadow, which is common unless you name another
+    invite NAME [STYLE] add a computer rider to your meadow
+    dismiss NAME        send a computer rider away
     start [FIELD]       start a race for everyone there, on a new or numbered field
     plant SQUARE        plant a pole, as in: plant f12
     pull SQUARE         pull up a pole

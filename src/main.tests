@@ -74,6 +74,20 @@ test "help tells of nightfall, both waits and the silent hour" with scenarios {
   })
 }
 
+test "help tells of computer riders, as does the welcome to an empty meadow" with scenarios {
+  with_server(() => {
+    help = send("ann", "help\n")
+    for words in ["invite NAME [STYLE]", "dismiss NAME", "gentle", "steady", "sly"] {
+      expect help.contains(words)
+    }
+
+    expect send("ann", "join ann\n")
+      == "ann has joined. Players: ann.\nTo invite a computer rival, type invite NAME.\n"
+        + "Type start when everyone is here, or to practice alone.\n"
+    expect not send("bob", "join bob\n").contains("invite")
+  })
+}
+
 test "a line can have 256 bytes and no more, before joining and after" with scenarios {
   with_server(() => {
     if each(false, true) { gather(["ann"]) }

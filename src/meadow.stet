@@ -88,7 +88,8 @@ pub fn Meadow.welcome(self) -> Text {
     return "{overview(race)}{commentary.refusal(:not_racing)}"
   }
 
-  "Type start when everyone is here, or to practice alone.\n"
+  hint = if @players.size == 1 { "To invite a computer rival, type invite NAME.\n" } else { "" }
+  "{hint}Type start when everyone is here, or to practice alone.\n"
 }
 
 // Returns the news for those who remain.

@@ -71,6 +71,7 @@ test "before the first race and after the last horse has gone, only start does a
   action: Action = each(:play(move), :preview(move), :retire, :timeout)
   expect meadow.act("ann", action, 0, now + 1h)
     == :to_player("No race is under way. Type start to begin one.\n")
+  _ = meadow.join("bob")
   expect meadow.welcome() == "Type start when everyone is here, or to practice alone.\n"
 }
 
