@@ -35,6 +35,11 @@ pub type Race {
   claim every pole in @poles { @land.terrain(pole) == :open }
   claim every pole in @poles { @poles.count_of(pole) == 1 }
 
+  // The start line is open, and has more squares than there are horses, so there's always a move.
+  claim @horses.size < field.height and every row in 0..field.height {
+    @land.terrain(Square { column: field.start_column, row }) == :open
+  }
+
   // Nobody has two horses, and so two turns.
   claim every later in 0..@horses.size {
     every earlier in 0..later { @horses[earlier].rider != @horses[later].rider }
@@ -42,7 +47,7 @@ pub type Race {
 
 // Spreads the riders' horses evenly along the start line. The first rider moves first.
 pub fn Race.new(take land: Field, riders: [Text]) -> Race {
-  require riders.size <= field.height
+  require riders.size < field.height
   require every row in 0..field.height {
     land.terrain(Square { column: field.start_column, row }) == :open
   }
@@ -137,6 +142,20 @@ pub spec fn Race.allows(self, move: Move) -> Bool {
   }
 }
 
+pub proof fn has_a_move(race: Race) {
+  claim any move: Move { race.allows(move) }
+
+  spec taken_rows = race.horses.map(horse => Int(horse.square.row))
+  if every row in 0..field.height { taken_rows.has(row) } {
+    pigeonhole(range_list(0, field.height), row => row, taken_rows)
+  }
+
+  prove every row in 0..field.height {
+    square = Square { column: field.start_column, row }
+    taken_rows.has(row) or race.allows(:plant(square)) or race.allows(:pull(square))
+  }
+}
+
 fn Race.refusal(self, rider: Str, move: Move) -> Refusal? {
   to_move = @rider_to_move() else return :race_over
   if rider != to_move {
@@ -148,6 +167,8 @@ fn Race.refusal(self, rider: Str, move: Move) -> Refusal? {
 
 // What's wrong with a move, whoever makes it.
 pub fn Race.move_refusal(self, move: Move) -> Refusal? {
+  claim (result is none) == @allows(move)
+
   match move {
     :plant(square) if @land.terrain(square) != :open => :not_open(@land.terrain(square))
     :plant(square) if @poles.has(square) => :pole_there
@@ -223,6 +244,7 @@ pub fn Race.after_move(self, rider: Str, move: Move) -> (Race, List<Stride>) fai
 // The race after a legal move by the rider whose turn it is, without the cost of a report.
 pub fn Race.position_after(self, move: Move) -> Race {
   proved require not @is_over() and @allows(move)
+  claim never panics
   claim identical(result, @after_move(@horses[@next].rider, move).0)
 
   var race = copy self
