@@ -13,6 +13,10 @@ table terrain_words(terrain: Terrain) -> Str {
 fn label(horse: Horse) -> Text { "@{horse.number} {horse.rider}" }
 
 pub fn move(rider: Str, played: Move) -> Text {
+  proved require match played {
+    :plant(square) | :pull(square) => field.is_inside(square)
+  }
+
   match played {
     :plant(square) => "{rider} plants a pole at {square_name(square)}.\n"
     :pull(square) => "{rider} pulls up the pole at {square_name(square)}.\n"

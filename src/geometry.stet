@@ -8,6 +8,9 @@ type Coordinate = Int where -1000 <= it <= 1000
 // Columns count eastward and rows southward.
 pub data Square { column: Coordinate, row: Coordinate }
 
+// True of every square of the field. An arc between such squares stays on the grid.
+fn Square.has_room_for_arcs(self) -> Bool { -100 <= @column <= 100 and -100 <= @row <= 100 }
+
 // How far one square is from another.
 data Offset { east: Int, south: Int }
 
@@ -71,6 +74,8 @@ pub spec fn comes_before(a: Square, b: Square, pole: Square) -> Bool {
 
 // The squares that a quarter turn passes through, in order, including the first and the last.
 pub fn arc(start: Square, pole: Square) -> List<Square> {
+  require start.has_room_for_arcs() and pole.has_room_for_arcs()
+  claim never panics
   claim every square: Square { result.has(square) == is_on_arc(square, start, pole) }
   claim every later in 0..result.size {
     every earlier in 0..later { not comes_before(result[later], result[earlier], pole) }

@@ -39,11 +39,23 @@ pub type Meadow {
     every horse in race.horses { @players.any(player => player.name == horse.rider) }
   }
 
+  // Nor for a computer rider.
+  claim if @race is some(race) and race.rider_to_move() is some(rider) {
+    any player in @players { player.name == rider and player.is_person() }
+  }
+
 pub fn Meadow.new(now: MonotonicTime) -> Meadow { Meadow { turn_began: now } }
 
 fn Meadow.has_player(self, name: Str) -> Bool { @players.any(player => player.name == name) }
 
+pub spec fn Meadow.has_person(self, name: Name) -> Bool { @players.has(Player { name }) }
+
 pub fn Meadow.people(self) -> List<Name> {
+  claim every name: Name { result.has(name) == @has_person(name) }
+  claim every later in 0..result.size {
+    every earlier in 0..later { result[earlier] != result[later] }
+  }
+
   @players.filter(player => player.is_person()).map(player => player.name)
 }
 
@@ -112,6 +124,10 @@ pub fn Meadow.leave(edit self, name: Name, now: MonotonicTime) -> Text {
     }
   }
 
+  prove if @race is some(race) and race.rider_to_move() is some(rider) {
+    rider != name and any player in @players { player.name == rider and player.is_person() }
+  }
+
   @players.retain(player => player.name != name)
   news
 }
@@ -148,12 +164,20 @@ pub fn Meadow.act(
   claim (result is :to_everyone(_)) == is_accepted
   claim if not is_accepted { identical(self, old self) }
 
-  // A race begins on the field that was asked for, with everyone in it and a fresh clock. Its first
-  // rider goes to the back of the line for the next.
+  // No command costs a person their seat, or gives one to anyone else.
+  claim every anyone: Name { @has_person(anyone) == (old self).has_person(anyone) }
+
+  // A race begins on the field that was asked for, with a fresh clock. Its first rider goes to the
+  // back of the line for the next.
   claim if is_accepted and action is :start(number) {
-    identical(@race, some(Race(field.generate(number else fresh_field), (old self).people())))
+    riders = (old self).next_riders()
+    start_line = Race(field.generate(number else fresh_field), riders)
+    @race is some(race)
+      and is_computer_run(start_line, race, old @players)
       and @turn_began == now
-      and @players == (old @players)[1..] + (old @players)[..1]
+      and any place, first in old @players {
+        first.name == riders[0] and @players == (old @players).without(place) + [first]
+      }
   }
 
   // A computer rider joins the back of the line or leaves it, and the last race stays as it was.
@@ -169,12 +193,15 @@ pub fn Meadow.act(
 
   claim if action is :play(_) | :retire | :timeout { @players == old @players }
 
-  // A move is one turn of the race, and restarts the clock. The news is of that very turn.
+  // A move is one turn of the race, and restarts the clock. The news is of that very turn, and then
+  // of any computer turns that follow it.
   claim if is_accepted and action is :play(move) and old @race is some(before) {
     (after, strides) = before.after_move(name, move)
-    identical(@race, some(after))
+    @race is some(race)
+      and is_computer_run(after, race, @players)
       and @turn_began == now
-      and result == :to_everyone(turn_news(name, move, after, strides))
+      and result is :to_everyone(news)
+      and news == turn_news(name, move, after, strides) + news_of_computers(after, @players)
   }
 
   // A player can retire only their own horse, and a timeout only that of the rider to move.
@@ -225,10 +252,48 @@ fn Meadow.dismiss(edit self, host: Name, guest: Name) -> Reply {
   :to_everyone("{host} dismisses {guest}. {@roll_call()}")
 }
 
+// A computer rider rides if those ahead of it in the line leave it one of the spare horses.
+spec fn riders_among(line: [Player], spare_horses: Int) -> [Name] {
+  last = line.last() else return []
+  ahead = line[..line.size - 1]
+  rides = last.is_person() or ahead.count(player => not player.is_person()) < spare_horses
+  riders_among(ahead, spare_horses) + if rides { [last.name] } else { [] }
+}
+
 // All the people, and as many computer riders as fit, in the line's order.
 fn Meadow.next_riders(self) -> List<Name> {
+  claim result == riders_among(@players, 6 - @person_count())
+
+  // Computer riders cost no person a ride, and leave no horse unused.
+  claim every name: Name {
+    if @has_person(name) { result.has(name) }
+  }
+
+  claim result.size == min(@players.size, 6)
+  claim every rider in result { @has_player(rider) }
+  claim every later in 0..result.size {
+    every earlier in 0..later { result[earlier] != result[later] }
+  }
+
   var riders = List<Name>(), spare_horses = max_horses - @person_count()
-  for player in @players {
+  for place, player in @players {
+    invariant riders == riders_among(@players[..place], 6 - @person_count())
+    invariant spare_horses
+      == max(6 - @person_count() - @players[..place].count(other => not other.is_person()), 0)
+    invariant riders.size + spare_horses
+      == 6 - @person_count() + @players[..place].count(other => other.is_person())
+    invariant every other in @players[..place] {
+      if other.is_person() { riders.has(other.name) }
+    }
+
+    invariant every rider in riders {
+      any other in @players[..place] { other.name == rider }
+    }
+
+    invariant every later in 0..riders.size {
+      every earlier in 0..later { riders[earlier] != riders[later] }
+    }
+
     if not player.is_person() {
       if spare_horses == 0 { continue }
       spare_horses -= 1
@@ -282,7 +347,8 @@ fn Meadow.look(self) -> Text fails Refusal { overview(@race else fail Refusal.ra
 spec fn Meadow.has_retired(self, before: Meadow, rider: Str, now: MonotonicTime) -> Bool {
   race = before.race else return false
   race.after_retiring(rider) returns after
-    and identical(@race, some(after))
+    and @race is some(latest)
+    and is_computer_run(after, latest, before.players)
     and @turn_began == if race.rider_to_move() == rider { now } else { before.turn_began }
 }
 
@@ -297,18 +363,74 @@ fn Meadow.retire(edit self, name: Str, now: MonotonicTime) -> Text fails Refusal
 
 // The player whose turn it is, with their style, if that's a computer rider.
 fn computer_to_move(race: Race, players: [Player]) -> (Name, Style)? {
+  claim if result is some((name, style)) {
+    race.rider_to_move() == name and players.has(Player { name, style })
+  }
+
   rider = try race.rider_to_move()
   player = try players.first_where(player => player.name == rider)
   (player.name, try player.style)
 }
 
+// A computer rider is to move, and plays a legal move that's the best for its style.
+spec fn is_computer_turn(before: Race, after: Race, players: [Player]) -> Bool {
+  (_, style) = computer_to_move(before, players) else return false
+  any move: Move {
+    before.allows(move)
+      and computer.is_best(before, style, move)
+      and identical(after, before.position_after(move))
+  }
+}
+
+// Whether this many computer turns, and nothing else, lead from one position to the other.
+spec fn leads_to(before: Race, after: Race, players: [Player], turns: Int) -> Bool {
+  decreases turns
+
+  if turns <= 0 { return identical(after, before) }
+  any last: Race {
+    leads_to(before, last, players, turns - 1) and is_computer_turn(last, after, players)
+  }
+}
+
+proof fn one_more_turn(before: Race, last: Race, after: Race, players: [Player], turns: Int) {
+  require turns >= 0 and leads_to(before, last, players, turns)
+  require is_computer_turn(last, after, players)
+  claim leads_to(before, after, players, turns + 1)
+}
+
+// Computer riders have played for as long as it was their turn, which may be not at all.
+spec fn is_computer_run(before: Race, after: Race, players: [Player]) -> Bool {
+  leads_to(before, after, players, after.turn_number - before.turn_number)
+    and computer_to_move(after, players) is none
+}
+
 // Plays on until a person is to move or the race is over, and returns the news. Only the last turn
 // is reported in full, so that the rest doesn't scroll away or fill an outbox.
 fn ride_computers(edit race: Race, players: [Player]) -> Text {
+  claim never panics
+  claim terminates
+  claim is_computer_run(old race, race, players)
+  claim every anyone: Text { race.has_rider(anyone) == (old race).has_rider(anyone) }
+
   var news: Text = ""
   while computer_to_move(race, players) is some((rider, style)) {
+    invariant race.turn_number >= (old race).turn_number
+    invariant leads_to(old race, race, players, race.turn_number - (old race).turn_number)
+    invariant every anyone: Text { race.has_rider(anyone) == (old race).has_rider(anyone) }
+    decreases 61 - race.turn_number
+
     move = computer.choose_move(race, style)
+    spec before = race
     strides = race.play(rider, move) catch _ { panic("a computer rider's move is always legal") }
+    prove identical(race, before.position_after(move))
+    prove is_computer_turn(before, race, players)
+    proof one_more_turn(
+      old race,
+      before,
+      race,
+      players,
+      before.turn_number - (old race).turn_number,
+    )
     news += if computer_to_move(race, players) is none {
       turn_news(rider, move, race, strides)
     } else {
@@ -317,6 +439,12 @@ fn ride_computers(edit race: Race, players: [Player]) -> Text {
   }
 
   news
+}
+
+// What `ride_computers` would report.
+fn news_of_computers(race: Race, players: [Player]) -> Text {
+  var rest = copy race
+  ride_computers(edit rest, players)
 }
 
 // How long a turn has to last before this player may call a timeout.
@@ -345,6 +473,10 @@ fn overview(race: Race) -> Text {
 }
 
 fn turn_news(name: Str, move: Move, race: Race, strides: [Stride]) -> Text {
+  proved require match move {
+    :plant(square) | :pull(square) => field.is_inside(square)
+  }
+
   "{commentary.move(name, move)}{aftermath(race, strides)}{commentary.status(race)}"
 }
 

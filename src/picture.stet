@@ -14,6 +14,8 @@ table terrain_mark(terrain: Terrain) -> Str {
 
 // `strides` are those of the turn that has just been played, if their arcs should be shown.
 pub fn draw(race: Race, strides: [Stride] = []) -> Text {
+  claim never panics
+
   trails = trail_marks(strides)
   var lines: List<Text> = [ruler(number => if number < 10 { "" } else { "{number / 10}" })]
   lines.push(ruler(number => "{number % 10}"))
@@ -45,6 +47,8 @@ fn trail_marks(strides: [Stride]) -> Map<Square, Text> {
 
 // The part of a horse's arc that was clear.
 fn trail(stride: Stride) -> List<Square> {
+  claim never panics
+
   match stride.swing {
     :no_pole => []
     :completed(pole, _) => geometry.arc(stride.horse.square, pole)

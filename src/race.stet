@@ -10,7 +10,14 @@ pub data Horse { number: Int, rider: Text, square: Square }
 pub type Move = plant(Square) | pull(Square)
 
 // What one horse did in a turn. `horse` is as it stood before the swing.
-pub data Stride { horse: Horse, swing: Swing }
+pub type Stride { pub readonly horse: Horse, pub readonly swing: Swing }
+  // Every stride can be drawn and put into words.
+  claim field.is_inside(@horse.square) and match @swing {
+    :no_pole => true
+    :completed(pole, landing) => field.is_inside(pole) and field.is_inside(landing)
+    :blocked(pole, obstacle) =>
+      field.is_inside(pole) and geometry.is_on_arc(obstacle, @horse.square, pole)
+  }
 
 pub type Refusal =
   | race_over
@@ -180,6 +187,7 @@ pub fn Race.move_refusal(self, move: Move) -> Refusal? {
 
 // Plays one turn, and returns what each horse did.
 pub fn Race.play(edit self, rider: Str, move: Move) -> List<Stride> fails Refusal {
+  claim never panics
   claim succeeds == ((old self).rider_to_move() == rider and (old self).allows(move))
   claim if fails { identical(self, old self) }
   claim identical(@land, old @land) and @horses.size == (old @horses).size
@@ -246,6 +254,7 @@ pub fn Race.position_after(self, move: Move) -> Race {
   proved require not @is_over() and @allows(move)
   claim never panics
   claim identical(result, @after_move(@horses[@next].rider, move).0)
+  claim result.turn_number == @turn_number + 1
 
   var race = copy self
   race.advance(move)

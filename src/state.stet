@@ -17,13 +17,15 @@ pub shared port Shared = SharedState<State>
 pub type State { meadows: Table<Text, Meadow> = Table(), outboxes: Table<Seat, Outbox> = Table() }
   // A meadow, and its last race, is kept only while a person is in it.
   claim every name: Text {
-    if @meadows.get(name) is some(meadow) { not meadow.people().is_empty() }
+    if @meadows.get(name) is some(meadow) {
+      any person: Name { meadow.has_person(person) }
+    }
   }
 
   // Every person has an outbox, and nobody else has.
   claim every seat: Seat {
     @outboxes.has(seat)
-      == (@meadows.get(seat.meadow) is some(meadow) and meadow.people().has(seat.name))
+      == (@meadows.get(seat.meadow) is some(meadow) and meadow.has_person(seat.name))
   }
 
 fn State.visit_tables(edit self, edit visitor: Visitor) {
