@@ -132,6 +132,8 @@ proof fn circle_is_within_reach(center: Offset, radius: Offset) {
   }
 
   reach = radius.east.abs() + radius.south.abs()
+
+  // The reach is at least the radius.
   prove radius.east * radius.east + radius.south * radius.south <= reach * reach
 
   // A square that's out of reach east or west has even its nearest edge outside the circle.

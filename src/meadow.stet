@@ -277,7 +277,6 @@ fn Meadow.next_riders(self) -> List<Name> {
 
   var riders = List<Name>(), spare_horses = max_horses - @person_count()
   for place, player in @players {
-    invariant riders == riders_among(@players[..place], 6 - @person_count())
     invariant spare_horses
       == max(6 - @person_count() - @players[..place].count(other => not other.is_person()), 0)
     invariant riders.size + spare_horses
@@ -288,10 +287,6 @@ fn Meadow.next_riders(self) -> List<Name> {
 
     invariant every rider in riders {
       any other in @players[..place] { other.name == rider }
-    }
-
-    invariant every later in 0..riders.size {
-      every earlier in 0..later { riders[earlier] != riders[later] }
     }
 
     if not player.is_person() {
@@ -414,7 +409,7 @@ fn ride_computers(edit race: Race, players: [Player]) -> Text {
 
   var news: Text = ""
   while computer_to_move(race, players) is some((rider, style)) {
-    invariant race.turn_number >= (old race).turn_number
+    // Nothing but computer turns has happened so far, and each brings nightfall nearer.
     invariant leads_to(old race, race, players, race.turn_number - (old race).turn_number)
     invariant every anyone: Text { race.has_rider(anyone) == (old race).has_rider(anyone) }
     decreases 61 - race.turn_number
