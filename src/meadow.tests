@@ -246,3 +246,53 @@ test "a computer rider is a rival for a watcher's wait, and its move leaves a fu
     expect meadow.act("cy", :timeout, 0, began + 10m) == :to_player("ann still has 900 seconds.\n")
   }
 }
+
+type Guests = List<Style> where it.size <= 5
+type FewSteps = List<Step> where it.size <= 12
+
+// Takes a step for people alone, and returns the news if it was for everyone.
+fn Meadow.news_of(edit self, step: Step, now: MonotonicTime) -> Text? {
+  (name, action): (Text, Action) = match step {
+    :come(who) => return if @has_player(who.name) { none } else { @join(Name(who.name)) }
+    :go(who) => return if @person_count() > 1 { @leave(Name(who.name), now) } else { none }
+    :start(who) => (who.name, :start(none))
+    :retire(who) => (who.name, :retire)
+    :timeout(who) => (who.name, :timeout)
+    :move(number) => {
+      square = Square { column: number % field.width, row: number / field.width % field.height }
+      (try (try @race).rider_to_move(), :play(:plant(square)))
+    }
+  }
+
+  if not @has_player(name) { return none }
+  if @act(Name(name), action, 7, now) is :to_everyone(news) { news } else { none }
+}
+
+test "in any company a person is next, every turn is told, and a run has one picture" (
+  guests: Guests,
+  steps: FewSteps,
+) {
+  set_time_limit(120s)
+  var now = Clock.monotonic()
+  var meadow = meadow_of(["ann"], now)
+  for index, style in guests {
+    _ = meadow.act("ann", :invite(Name("c{index}"), style), 0, now)
+  }
+
+  _ = meadow.join("bob")
+  _ = meadow.act("ann", :start(7), 0, now)
+  for step in steps {
+    now = now + 15m
+    first_turn = if step is :start(_) { 1 } else { meadow.race?.turn_number else 1 }
+    news = meadow.news_of(step, now) else continue
+    race = meadow.race else panic("a race was started")
+    if race.rider_to_move() is some(rider) { expect meadow.people().has(Name(rider)) }
+
+    turns = race.turn_number - first_turn
+    expect news.count(" plants a pole at ") + news.count(" pulls up the pole at ") == turns
+
+    own_turns = if step is :move(_) { 1 } else { 0 }
+    own_pictures = if step is :move(_) | :start(_) { 1 } else { 0 }
+    expect news.count("\n   1 2 3 ") == own_pictures + min(turns - own_turns, 1)
+  }
+}
