@@ -99,28 +99,38 @@ Of a race:
 - Once a race is over, nothing changes it or its winners.
 - No field has an obstacle on its start line or in its hills.
 
+Of a computer rider:
+
+- It always has a legal move, and the one that it plays is the best of those that its style
+  considers, by the four tests above. That turn follows the same rules as a person's.
+- Its turns come straight after a start, a move or a rider's going out, and always come to an end.
+  Once a command or a departure has been dealt with, any race under way has a person to move.
+
 Of a meadow:
 
-- A `start`, a move, a `retire` or a `timeout` goes ahead exactly when the rules allow it, and its
-  reply is then for everyone. A refused one, a `try` and a `look` are answered privately and change
-  nothing, not even the turn's clock.
-- A race can't be started while one is under way. A new one has every player in it, and its first
-  rider goes to the back of the line for the next.
+- An `invite`, a `dismiss`, a `start`, a move, a `retire` or a `timeout` goes ahead exactly when the
+  rules allow it, and its reply is then for everyone. A refused one, a `try` and a `look` are
+  answered privately and change nothing, not even the turn's clock.
+- An `invite` puts a computer rider at the back of the line, and a `dismiss` takes out just that one.
+  Neither touches the last race. There are never more than five, and no two players share a name.
+- A race can't be started while one is under way. A new one has every person in it, and as many
+  computer riders as make six horses, earliest in line first. They ride in the line's order, and the
+  first rider goes to its back.
 - The clock restarts when a race starts, after a move, and when the rider to move goes out, and at
   no other time. Once the caller's wait is on it, and not before, a timeout retires the rider to
   move. That's 15 minutes for a watcher while two or more horses are racing, and otherwise 3.
 - While two or more horses are racing, no command of a watcher's changes the race in the first
   15 minutes of a turn.
-- A meadow lets a player in exactly when the name is free there and it has fewer than six. A race
-  under way never has the horse of a player who has left.
+- A meadow lets a person in exactly when the name is free there and it has fewer than six people. A
+  race under way never has the horse of a player who has left.
 
 Of the server's state:
 
-- The reply to a `start`, a move, a `try`, a `look`, a `retire` or a `timeout` is queued, whole and
-  once, for exactly the players whom it's for. The exception is a player who is 64 KB behind, whose
-  connection is marked to end instead.
+- The reply to an `invite`, a `dismiss`, a `start`, a move, a `try`, a `look`, a `retire` or a
+  `timeout` is queued, whole and once, for exactly the people whom it's for. The exception is someone
+  who is 64 KB behind, whose connection is marked to end instead.
 - Joining, playing and leaving change nothing in any other meadow, and tell nobody there.
-- A meadow is kept only while it has a player.
+- A meadow is kept only while it has a person.
 
 The proofs stop at the queue of each player's news. They're about calls that return. Arithmetic and
 indexes that aren't proved safe are checked at run time, where a failure would end one connection
@@ -137,6 +147,10 @@ and undo its command.
 - Reading commands, and turning the proved reports into words and a picture, which includes naming
   the winners in riding order and counting the seconds that a caller has to wait. Generated races of
   six read the horses and poles back from what players are sent.
+- Which reason a refused `invite` or `dismiss` gives, and how a run of computer turns is reported.
+  Generated meadows check that every turn is told, and that a run has one picture.
+- That a run is quick and fits in a player's queue. test/run.stet gives five sly riders with the
+  longest names a second for all 60 turns.
 - That the server gives a meadow the real time and keeps its changes, and the news of a newcomer.
 - Sending the queued news, freeing a seat when its connection ends, the limits on a connection, and
   players who act at once or stop reading. test/run.stet runs the built server with 300 players,
