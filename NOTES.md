@@ -1,7 +1,9 @@
 # Notes
 
 ## Open questions
-None.
+- Should `undo` take back a move that ended the race, or that a computer rider answered by winning?
+  The ticket for `undo` makes no exception for these, but rules 6 and 9 say that a result is final.
+  The rules are kept, so an `undo` is refused once the race is over, even if a slip lost it.
 
 ## Rules that must always hold
 1. My horse swings around the pole nearest to where it stood, and the older pole wins a tie.
@@ -24,6 +26,8 @@ None.
     under way has a person to move.
 14. Computer riders never cost a person a seat in the meadow or a ride in a race, and never keep a
     meadow open.
+15. An undo gives back exactly the position that I moved from.
+16. Nobody can take back another person's move, or undo twice in one race.
 
 ## Other rules that a player would notice
 - Every swing is counterclockwise, and anyone may pull up any pole.
@@ -51,12 +55,18 @@ None.
 - In an unbroken run of computer turns, each gets only its move's line and the horses' lines, except
   the last, which is reported in full, as is whatever led to the run. Even the longest run takes well
   under a second, and disconnects nobody who keeps reading.
+- An `undo` takes back the caller's latest move and the computer turns that followed, none of which
+  then count among the 60. It's too late once another person has moved, even if they took that back,
+  or a rider has gone out. A rider who was already out is a watcher, whose going makes no difference.
+- A refused `undo` is private and isn't used up. A rider who has used theirs is told so for as long
+  as they have a horse, even in a race that's over. Anyone else is told that they have no move to
+  take back, as is a newcomer who has taken that rider's name.
 - Someone who joins an empty meadow is told that they can invite a rival.
 - A watcher is anyone with no horse in the race: a latecomer, or a rider who is out. A rider may call
   a timeout after 3 minutes, and so may a watcher once just one horse is left. A call that's too early
   is answered privately, with the seconds that this caller still has to wait.
-- Both waits count from when the race starts or the turn passes to that rider. A refused move, a try,
-  a look, or someone else's coming or going doesn't restart the clock.
+- Both waits count from when the race starts, the turn passes to that rider or they take back a move.
+  A refused command, a try, a look, or someone else's coming or going doesn't restart the clock.
 - Commands and names ignore case. A name is 1 to 16 ASCII letters or digits, and is free again as
   soon as its player leaves. There are no passwords, so anyone who knows a meadow's name can join.
 - A connection is closed after an hour of silence, a line of over 256 bytes, 64 KB of news that it
