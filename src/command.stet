@@ -23,6 +23,7 @@ pub type Action =
   | start(FieldNumber?)
   | play(Move)
   | preview(Move)
+  | undo
   | look
   | retire
   | timeout
@@ -94,6 +95,7 @@ pub fn parse(line: Str) -> Command fails Mistake {
     ["pull", square] => :act(:play(:pull(parse_square(square))))
     ["try", "plant", square] => :act(:preview(:plant(parse_square(square))))
     ["try", "pull", square] => :act(:preview(:pull(parse_square(square))))
+    ["undo"] => :act(:undo)
     ["look"] => :act(:look)
     ["retire"] => :act(:retire)
     ["timeout"] => :act(:timeout)
@@ -115,6 +117,8 @@ fn parse_field_number(word: Str) -> FieldNumber {
 }
 
 expect parse("PLANT F12") == :act(:play(:plant(Square { column: 11, row: 5 })))
+expect parse("Undo") == :act(:undo)
+expect parse("undo b1") fails :unknown
 expect parse("pull f37") fails :bad_square
 expect parse("start 999999") == :act(:start(999_999))
 expect parse("start {each("-1", "1000000", "x")}") fails :bad_field

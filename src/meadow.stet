@@ -27,6 +27,10 @@ pub type Meadow {
   players: List<Player> = [],  // the line, in the order that they'll ride in the next race
   race: Race? = none,          // the latest race, which may be over
   turn_began: MonotonicTime,
+
+  // The race just before a person's latest move, until that's taken back or a rider goes out.
+  moved_from: Race? = none,
+  undo_users: List<Name> = [],  // those here who have used their undo in the latest race
 }
   claim @players.count(player => player.is_person()) <= max_people
   claim @players.count(player => not player.is_person()) <= max_computers
@@ -129,6 +133,7 @@ pub fn Meadow.leave(edit self, name: Name, now: MonotonicTime) -> Text {
   }
 
   @players.retain(player => player.name != name)
+  @undo_users.retain(user => user != name)  // Whoever takes the name next is someone else.
   news
 }
 
@@ -143,6 +148,10 @@ spec fn Meadow.accepts(self, name: Name, action: Action, now: MonotonicTime) -> 
     :start(_) => not @is_racing()
     :play(move) => @race is some(race) and race.rider_to_move() == name and race.allows(move)
     :preview(_) | :look => false
+    :undo => @is_racing()
+      and not @undo_users.has(name)
+      and @moved_from is some(before)
+      and before.rider_to_move() == name
     :retire => @race is some(race) and not race.is_over() and race.has_rider(name)
     :timeout => @race is some(race)
       and not race.is_over()
@@ -223,6 +232,7 @@ pub fn Meadow.act(
     :start(number) => @start(name, number else fresh_field, now)
     :play(move) => :to_everyone(@play(name, move, now))
     :preview(move) => :to_player(@preview(move))
+    :undo => @undo(name, now)
     :look => :to_player(@look())
     :retire => :to_everyone(@retire(name, now))
     :timeout => @call_timeout(name, now)
@@ -312,6 +322,8 @@ fn Meadow.start(edit self, name: Name, number: FieldNumber, now: MonotonicTime) 
   news += ride_computers(edit race, @players)
   @race = race
   @turn_began = now
+  @moved_from = none
+  @undo_users.clear()
 
   // Moving first is an advantage, so it goes to each rider in turn.
   place =
@@ -323,10 +335,32 @@ fn Meadow.start(edit self, name: Name, number: FieldNumber, now: MonotonicTime) 
 
 fn Meadow.play(edit self, name: Name, move: Move, now: MonotonicTime) -> Text fails Refusal {
   edit race = @race else fail Refusal.race_over
+  before = copy race
   strides = race.play(name, move)
+  @moved_from = before
   @turn_began = now
   news = turn_news(name, move, race, strides)
   news + ride_computers(edit race, @players)
+}
+
+const no_move_to_undo = "You have no move to take back.\n"
+
+fn Meadow.undo(edit self, name: Name, now: MonotonicTime) -> Reply {
+  race = @race else return :to_player(no_move_to_undo)
+  if race.has_rider(name) and @undo_users.has(name) {
+    return :to_player("You have already taken back a move in this race.\n")
+  }
+
+  // A result is final, even if a slip brought it about.
+  if race.is_over() { return :to_player(no_move_to_undo) }
+  before = @moved_from else return :to_player(no_move_to_undo)
+  if before.rider_to_move() != name { return :to_player(no_move_to_undo) }
+
+  @race = before
+  @turn_began = now
+  @moved_from = none
+  @undo_users.push(name)
+  :to_everyone("{name} takes back a move.\n{overview(before)}")
 }
 
 // Arcs are hard to judge by eye, so anyone may try a move at any time, on a copy of the race.
@@ -351,6 +385,7 @@ fn Meadow.retire(edit self, name: Str, now: MonotonicTime) -> Text fails Refusal
   edit race = @race else fail Refusal.race_over
   was_to_move = race.rider_to_move() == name
   race.retire(name)
+  @moved_from = none
   if was_to_move { @turn_began = now }
   news = "{name}'s horse retires from the race.\n{commentary.status(race)}"
   news + ride_computers(edit race, @players)
