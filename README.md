@@ -55,6 +55,7 @@ From there, `plant d17`, `plant d32` and `plant e28` reach the hills.
 | `start [FIELD]` | Starts a race for all the people in the meadow and the computer riders that fit, on a random field or a numbered one. Latecomers watch until the next |
 | `plant SQUARE`, `pull SQUARE` | Takes your turn. Squares run from `a1` to `o36` |
 | `try plant SQUARE`, `try pull SQUARE` | Shows you alone what that move would do now |
+| `undo` | Takes back your latest move, with any computer turns that followed it, and gives you a fresh clock. You may do that once in each race, until another person moves, a rider goes out or the race is over |
 | `look` | Draws the field again |
 | `retire` | Takes your horse out of the race |
 | `timeout` | Retires the horse of the rider to move, once the turn has lasted 3 minutes. While two or more horses are racing, someone with no horse in the race has to wait 15 minutes |

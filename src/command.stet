@@ -55,6 +55,10 @@ pub const help = """
   east wins, and horses in the same column share the win. A rider who started
   alone doesn't win at nightfall.
 
+  Once in a race, you may take back your latest move, with any computer turns
+  that followed it. It's too late once another person has moved, a rider has gone
+  out, or the race is over.
+
   A rider may call a timeout once a turn has lasted 3 minutes. A watcher has to
   wait 15 minutes, or 3 if only one horse is left. Anyone who types nothing for
   an hour is disconnected, even while watching.
@@ -74,6 +78,7 @@ pub const help = """
     plant SQUARE        plant a pole, as in: plant f12
     pull SQUARE         pull up a pole
     try plant SQUARE    see privately what a move would do now (also: try pull)
+    undo                take back your latest move, once in a race
     look                draw the field again
     retire              take your horse out of the race
     timeout             retire the horse of a rider who has taken too long

@@ -88,6 +88,12 @@ test "help tells of computer riders, as does the welcome to an empty meadow" wit
   })
 }
 
+test "help tells of undo" with scenarios {
+  with_server(() => {
+    expect send("visitor", "help\n").contains("take back your latest move, once in a race\n")
+  })
+}
+
 test "a line can have 256 bytes and no more, before joining and after" with scenarios {
   with_server(() => {
     if each(false, true) { gather(["ann"]) }
