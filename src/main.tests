@@ -928,6 +928,43 @@ test "the 60th move can't be taken back" with scenarios {
   })
 }
 
+test "of an undo and a rival's move at once, just one goes ahead" with scenarios {
+  with_server(() => {
+    start_race()
+    _ = send("ann", "plant o33\n") + receive("bob")
+    heard = send_at_once([("ann", "undo\n"), ("bob", "plant j5\n")])
+    view = send("ann", "look\n")
+    if heard[0] == "ann takes back a move.\n{view}" {
+      expect heard[1] == "{heard[0]}It's ann's turn.\n"
+      expect view.ends_with("@2 bob is on l3.\nTurn 1 of 60: ann to move.\n")
+    } else {
+      expect heard[0] == heard[1] + no_move
+      expect view.ends_with("Poles, oldest first: o33 j5\nTurn 3 of 60: ann to move.\n")
+    }
+  })
+}
+
+test "an undo as a rival quits never brings that horse back" with scenarios {
+  with_server(() => {
+    start_race()
+    _ = send("ann", "plant o33\n") + receive("bob")
+    heard = send_at_once([("ann", "undo\n"), ("bob", "quit\n")])
+    rest = if heard[0].ends_with(no_move) { "Poles, oldest first: o33\nTurn 2" } else { "Turn 1" }
+    expect send("ann", "look\n").ends_with("here\n@1 ann is on d3.\n{rest} of 60: ann to move.\n")
+  })
+}
+
+test "after a race a used undo is still used, but not by a newcomer of that name" with scenarios {
+  with_server(() => {
+    gather(["ann"])
+    _ = send("ann", "start 7\n")
+    gather(["cy"])
+    _ = send("ann", "plant b1\nundo\nplant b13\nplant d17\nplant d32\nplant e28\n")
+    expect send("ann", "undo\nquit\n") == "{undo_used}Goodbye.\n"
+    expect send("new", "join ann\nundo\n").ends_with(no_move)
+  })
+}
+
 test "a shutdown doesn't wait for an idle player" with scenarios {
   with_server(() => {
     gather(["ann"])
