@@ -109,17 +109,22 @@ Of a computer rider:
 
 Of a meadow:
 
-- An `invite`, a `dismiss`, a `start`, a move, a `retire` or a `timeout` goes ahead exactly when the
-  rules allow it, and its reply is then for everyone. A refused one, a `try` and a `look` are
-  answered privately and change nothing, not even the turn's clock.
+- An `invite`, a `dismiss`, a `start`, a move, an `undo`, a `retire` or a `timeout` goes ahead exactly
+  when the rules allow it, and its reply is then for everyone. A refused one, a `try` and a `look`
+  are answered privately and change nothing, not even the turn's clock.
 - An `invite` puts a computer rider at the back of the line, and a `dismiss` takes out just that one.
   Neither touches the last race. There are never more than five, and no two players share a name.
 - A race can't be started while one is under way. A new one has every person in it, and as many
   computer riders as make six horses, earliest in line first. They ride in the line's order, and the
   first rider goes to its back.
-- The clock restarts when a race starts, after a move, and when the rider to move goes out, and at
-  no other time. Once the caller's wait is on it, and not before, a timeout retires the rider to
-  move. That's 15 minutes for a watcher while two or more horses are racing, and otherwise 3.
+- An `undo` gives back exactly the position that the caller moved from, with the caller to move. Only
+  the latest move by a person can be taken back, only by that person, and only if no rider has gone
+  out since. A watcher's coming or going makes no difference.
+- Nobody can undo twice in one race, one rider's undo doesn't use up another's, and a new race gives
+  everyone theirs again. No undo brings back a horse, or changes a race that's over.
+- The clock restarts when a race starts, after a move or an undo, and when the rider to move goes out,
+  and at no other time. Once the caller's wait is on it, and not before, a timeout retires the rider
+  to move. That's 15 minutes for a watcher while two or more horses are racing, and otherwise 3.
 - While two or more horses are racing, no command of a watcher's changes the race in the first
   15 minutes of a turn.
 - A meadow lets a person in exactly when the name is free there and it has fewer than six people. A
@@ -127,9 +132,9 @@ Of a meadow:
 
 Of the server's state:
 
-- The reply to an `invite`, a `dismiss`, a `start`, a move, a `try`, a `look`, a `retire` or a
-  `timeout` is queued, whole and once, for exactly the people whom it's for. The exception is someone
-  who is 64 KB behind, whose connection is marked to end instead.
+- The reply to an `invite`, a `dismiss`, a `start`, a move, an `undo`, a `try`, a `look`, a `retire`
+  or a `timeout` is queued, whole and once, for exactly the people whom it's for. The exception is
+  someone who is 64 KB behind, whose connection is marked to end instead.
 - Joining, playing and leaving change nothing in any other meadow, and tell nobody there.
 - A meadow is kept only while it has a person.
 
@@ -150,6 +155,8 @@ and undo its command.
   six read the horses and poles back from what players are sent.
 - Which reason a refused `invite` or `dismiss` gives, and how a run of computer turns is reported.
   Generated meadows check that every turn is told, and that a run has one picture.
+- Which reason a refused `undo` gives, and that one that goes ahead shows what `look` would. Generated
+  races compare those with a model that remembers the whole race.
 - That a run is quick and fits in a player's queue. test/run.stet gives five sly riders with the
   longest names a second for all 60 turns.
 - That the server gives a meadow the real time and keeps its changes, and the news of a newcomer.

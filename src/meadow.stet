@@ -48,6 +48,12 @@ pub type Meadow {
     any player in @players { player.name == rider and player.is_person() }
   }
 
+  // An undo would give the turn to a person, and neither bring a horse back nor take one out.
+  claim if @race is some(race) and not race.is_over() and @moved_from is some(before) {
+    (any player in @players { before.rider_to_move() == player.name and player.is_person() })
+      and every anyone: Text { before.has_rider(anyone) == race.has_rider(anyone) }
+  }
+
 pub fn Meadow.new(now: MonotonicTime) -> Meadow { Meadow { turn_began: now } }
 
 fn Meadow.has_player(self, name: Str) -> Bool { @players.any(player => player.name == name) }
@@ -89,8 +95,8 @@ pub fn Meadow.join(edit self, name: Name) -> Text fails JoinRefusal {
   claim succeeds == (not (old self).has_player(name) and (old self).person_count() < 6)
   claim @players == if succeeds { old @players + [Player { name }] } else { old @players }
 
-  // A newcomer neither disturbs a race nor buys its rider any time.
-  claim identical(@race, old @race) and @turn_began == old @turn_began
+  // A newcomer neither disturbs a race, buys its rider any time nor costs anyone an undo.
+  claim identical(self, Meadow { ..old self, players: @players })
 
   if @has_player(name) { fail JoinRefusal.name_taken }
   if @person_count() >= max_people { fail JoinRefusal.full }
@@ -118,8 +124,12 @@ pub fn Meadow.leave(edit self, name: Name, now: MonotonicTime) -> Text {
   claim if (old self).accepts(name, :retire, now) {
     @has_retired(old self, name, now)
   } else {
-    identical(@race, old @race) and @turn_began == old @turn_began
+    identical(@race, old @race)
+      and @turn_began == old @turn_began
+      and identical(@moved_from, old @moved_from)
   }
+
+  claim @undo_users == (old @undo_users).filter(user => user != name)
 
   var news: Text = "{name} has left.\n"
   if @race is some(race) and not race.is_over() and race.has_rider(name) {
@@ -200,7 +210,7 @@ pub fn Meadow.act(
       and @players == (old @players).filter(player => player.name != guest)
   }
 
-  claim if action is :play(_) | :retire | :timeout { @players == old @players }
+  claim if action is :play(_) | :undo | :retire | :timeout { @players == old @players }
 
   // A move is one turn of the race, and restarts the clock. The news is of that very turn, and then
   // of any computer turns that follow it.
@@ -211,6 +221,37 @@ pub fn Meadow.act(
       and @turn_began == now
       and result is :to_everyone(news)
       and news == turn_news(name, move, after, strides) + news_of_computers(after, @players)
+  }
+
+  // What an undo can go back to is the position that the latest move was made from, and a new race
+  // has none.
+  claim if is_accepted and action is :play(_) { identical(@moved_from, old @race) }
+  claim if is_accepted and action is :start(_) { @moved_from is none }
+
+  // An undo goes back to that position, and no further, with a fresh clock.
+  claim if is_accepted and action is :undo {
+    identical(@race, old @moved_from)
+      and @moved_from is none
+      and @turn_began == now
+      and @race is some(race)
+      and race.rider_to_move() == name
+  }
+
+  // Only an undo that goes ahead uses one up, and only a new race gives it back.
+  claim @undo_users == match action {
+    :undo if is_accepted => old @undo_users + [name]
+    :start(_) if is_accepted => []
+    else => old @undo_users
+  }
+
+  // Short of a new race, nothing changes a result, or gives a horse to someone who has none.
+  claim if action is not :start(_) and old @race is some(before) {
+    @race is some(race)
+      and if before.is_over() {
+        identical(race, before)
+      } else {
+        every anyone: Text { before.has_rider(anyone) or not race.has_rider(anyone) }
+      }
   }
 
   // A player can retire only their own horse, and a timeout only that of the rider to move.
@@ -356,11 +397,40 @@ fn Meadow.undo(edit self, name: Name, now: MonotonicTime) -> Reply {
   before = @moved_from else return :to_player(no_move_to_undo)
   if before.rider_to_move() != name { return :to_player(no_move_to_undo) }
 
+  prove every horse in before.horses { race.has_rider(horse.rider) }
   @race = before
   @turn_began = now
   @moved_from = none
   @undo_users.push(name)
   :to_everyone("{name} takes back a move.\n{overview(before)}")
+}
+
+// Straight after my move, nobody else can take it back. If I do, the race is just as it was.
+pub proof fn undo_reverses_a_move(
+  meadow: Meadow,
+  mover: Name,
+  move: Move,
+  caller: Name,
+  now: MonotonicTime,
+  later: MonotonicTime,
+) {
+  require meadow.accepts(mover, :play(move), now)
+
+  claim if meadow.after(mover, :play(move), now) returns moved {
+    moved.accepts(caller, :undo, later)
+        == (caller == mover and moved.is_racing() and not meadow.undo_users.has(mover))
+      and if moved.accepts(caller, :undo, later)
+          and moved.after(caller, :undo, later) returns undone {
+            identical(undone.race, meadow.race)
+          }
+  }
+}
+
+// What `act` would make of this meadow.
+fn Meadow.after(self, name: Name, action: Action, now: MonotonicTime) -> Meadow {
+  var meadow = copy self
+  _ = meadow.act(name, action, 0, now)
+  meadow
 }
 
 // Arcs are hard to judge by eye, so anyone may try a move at any time, on a copy of the race.
@@ -372,12 +442,14 @@ fn Meadow.preview(self, move: Move) -> Text fails Refusal {
 
 fn Meadow.look(self) -> Text fails Refusal { overview(@race else fail Refusal.race_over) }
 
-// The rider's horse has left the race, and the clock has restarted only if it was their turn.
+// The rider's horse has left the race, no earlier move can be taken back, and the clock has
+// restarted only if it was their turn.
 spec fn Meadow.has_retired(self, before: Meadow, rider: Str, now: MonotonicTime) -> Bool {
   race = before.race else return false
   race.after_retiring(rider) returns after
     and @race is some(latest)
     and is_computer_run(after, latest, before.players)
+    and @moved_from is none
     and @turn_began == if race.rider_to_move() == rider { now } else { before.turn_began }
 }
 
