@@ -332,6 +332,8 @@ fn Meadow.next_riders(self) -> List<Name> {
       == max(6 - @person_count() - @players[..place].count(other => not other.is_person()), 0)
     invariant riders.size + spare_horses
       == 6 - @person_count() + @players[..place].count(other => other.is_person())
+
+    // Only computer riders are ever passed over.
     invariant every other in @players[..place] {
       if other.is_person() { riders.has(other.name) }
     }
