@@ -162,7 +162,7 @@ and undo its command.
 - That the server gives a meadow the real time and keeps its changes, and the news of a newcomer.
 - Sending the queued news, freeing a seat when its connection ends, the limits on a connection, and
   players who act at once or stop reading. test/run.stet runs the built server with 300 players,
-  whose races go on to nightfall and try a pole on every square.
+  whose races go on to nightfall, take back their 59th turn and try a pole on every square.
 
 Turning newcomers away from a full server is neither proved nor tested.
 

@@ -1,5 +1,5 @@
-// Checks the built server on real sockets: many full meadows at once, a pole on every square, and
-// the longest runs of computer turns.
+// Checks the built server on real sockets: many full meadows at once, a pole on every square, the
+// latest undo, and the longest runs of computer turns.
 // It's run with the program's path in PROGRAM and a free port in PORT.
 import exec
 import net
@@ -56,6 +56,7 @@ fn plant_columns(port: net.Port, meadow: Int, column_count: Int) -> Int {
         if other != seat and read_turn(rider) != news { panic("riders saw different turns") }
       }
 
+      if planted % turn_limit == turn_limit - 1 { check_undo(riders, seat, "{row}{column}", news) }
       is_night = news.contains("Night falls after 60 turns. ")
       if is_night != (planted % turn_limit == 0) { panic("after {planted} poles: {news}") }
       if is_night { start_race(riders) }
@@ -63,6 +64,20 @@ fn plant_columns(port: net.Port, meadow: Int, column_count: Int) -> Int {
   }
 
   planted
+}
+
+// The rider in this seat takes back the pole that they just planted, and plants it again.
+fn check_undo(riders: [net.Conn], seat: Int, square: Str, news: Str) {
+  riders[seat].add("undo\n".bytes)
+  for rider in riders {
+    view = read_turn(rider)
+    if not view.contains(" takes back a move.\n") { panic("an undo got: {view}") }
+  }
+
+  riders[seat].add("plant {square}\n".bytes)
+  for rider in riders {
+    if read_turn(rider) != news { panic("the same move went differently after an undo") }
+  }
 }
 
 fn is_refusal(text: Str) -> Bool {
