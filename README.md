@@ -104,10 +104,10 @@ Of a computer rider:
 
 - It always has a legal move, and the one that it plays is the best of those that its style
   considers, by the four tests above. That turn follows the same rules as a person's.
-- Its turns come straight after a start, a move or a rider's going out, and always come to an end.
-  Once a command or a departure has been dealt with, any race under way has a person to move.
+- Nobody waits for it. It moves as soon as its turn comes, and computer riders play on only until
+  it's a person's turn or the race is over.
 
-Of a meadow:
+Of a meadow, whose players wait in one line for the next race:
 
 - An `invite`, a `dismiss`, a `start`, a move, an `undo`, a `retire` or a `timeout` goes ahead exactly
   when the rules allow it, and its reply is then for everyone. A refused one, a `try` and a `look`
@@ -117,16 +117,18 @@ Of a meadow:
 - A race can't be started while one is under way. A new one has every person in it, and as many
   computer riders as make six horses, earliest in line first. They ride in the line's order, and the
   first rider goes to its back.
-- An `undo` gives back exactly the position that the caller moved from, with the caller to move. Only
-  the latest move by a person can be taken back, only by that person, and only if no rider has gone
-  out since. A watcher's coming or going makes no difference.
+- An `undo` gives back exactly the position that you moved from, with you to move. You can take back
+  only your own latest move, and only if no other person has moved and no rider has gone out since.
+  A watcher, who is anyone with no horse in the race, can come or go without costing you that.
 - Nobody can undo twice in one race, one rider's undo doesn't use up another's, and a new race gives
   everyone theirs again. No undo brings back a horse, or changes a race that's over.
 - The clock restarts when a race starts, after a move or an undo, and when the rider to move goes out,
-  and at no other time. Once the caller's wait is on it, and not before, a timeout retires the rider
-  to move. That's 15 minutes for a watcher while two or more horses are racing, and otherwise 3.
-- While two or more horses are racing, no command of a watcher's changes the race in the first
-  15 minutes of a turn.
+  and at no other time.
+- A `timeout` retires the rider to move once that clock shows 3 minutes, and never sooner. While two
+  or more horses are racing, a watcher has to wait 15 minutes.
+- A watcher can't disturb a race of two or more horses in the first 15 minutes of a turn. That's
+  proved only of what their commands do to the race itself. A watcher can still get a rider
+  disconnected, as described below.
 - A meadow lets a person in exactly when the name is free there and it has fewer than six people. A
   race under way never has the horse of a player who has left.
 
@@ -134,13 +136,17 @@ Of the server's state:
 
 - The reply to an `invite`, a `dismiss`, a `start`, a move, an `undo`, a `try`, a `look`, a `retire`
   or a `timeout` is queued, whole and once, for exactly the people whom it's for. The exception is
-  someone who is 64 KB behind, whose connection is marked to end instead.
+  someone who already has so much news waiting that this would take it past 64 KB. Their connection
+  is marked to end instead.
 - Joining, playing and leaving change nothing in any other meadow, and tell nobody there.
 - A meadow is kept only while it has a person.
 
-The proofs stop at the queue of each player's news. They're about calls that return. Arithmetic and
-indexes that aren't proved safe are checked at run time, where a failure would end one connection
-and undo its command.
+Nothing proves that a player stays connected, and a rider who is disconnected loses their horse. A
+stranger who joins and leaves thousands of times can put a rider 64 KB behind within seconds, even
+one who keeps reading. REVIEWS.md describes that bug.
+
+Nor is it proved that every command runs to its end. Arithmetic and indexes that aren't proved safe
+are checked at run time, where a failure would end one connection and cancel its command.
 
 ## What's only tested
 
