@@ -1,30 +1,12 @@
 // Checks the built server on real sockets: many full meadows at once, a pole on every square, the
 // latest undo, and the longest runs of computer turns.
-// It's run with the program's path in PROGRAM and a free port in PORT.
-import exec
 import net
-import settings
 import tasks
+import ./clients { host_computers, is_turn, join, longest_field, read_turn, read_until }
 
 const meadow_count = 50
 const rider_count = 6
 const turn_limit = 60
-
-fn read_until(client: net.Conn, is_complete: fn(Str) -> Bool) -> Text {
-  var text: Text = ""
-  while not is_complete(text) {
-    bytes = tasks.limit_waits(30s, () => client.next())
-    text.add((bytes else panic("the server hung up after: {text}")).utf8_lossy())
-  }
-
-  text
-}
-
-fn is_turn(text: Str) -> Bool {
-  text.ends_with(" to move.\n") or text.ends_with("a new race.\n")
-}
-
-fn read_turn(client: net.Conn) -> Text { read_until(client, is_turn) }
 
 fn start_race(riders: [net.Conn]) {
   riders[0].add("start 7\n".bytes)
@@ -84,25 +66,6 @@ fn is_refusal(text: Str) -> Bool {
   text.ends_with("\n") and (text.starts_with("A pole goes") or text.starts_with("There's a horse"))
 }
 
-fn join(port: net.Port, name: Str, meadow: Str) -> net.Conn {
-  client = net.connect("127.0.0.1", port)
-  client.add("join {name} {meadow}\n".bytes)
-  _ = read_until(client, text => text.contains(" has joined.") and text.ends_with(".\n"))
-  client
-}
-
-// Five sly riders with the longest names take all 60 turns on this field, if the host rides first.
-const longest_field = 203
-
-fn host_computers(port: net.Port, meadow: Str) -> net.Conn {
-  host = join(port, "host", meadow)
-  for letter in ["a", "b", "c", "d", "e"] { host.add("invite {letter.repeat(16)} sly\n".bytes) }
-
-  host.add("start {longest_field}\n".bytes)
-  _ = read_turn(host)
-  host
-}
-
 fn check_longest_run(port: net.Port) {
   host = host_computers(port, "longest")
   watchers = List.filled_by(5, seat => join(port, "w{seat}", "longest"))
@@ -126,22 +89,18 @@ fn check_many_runs(port: net.Port) {
   if news.count(" starts a race ") != 30 or news.contains("too far behind") { panic("got: {news}") }
 }
 
-fn main() {
-  program = Env.get("PROGRAM") else panic("PROGRAM isn't set")
-  port = settings.port("PORT") else panic("PORT isn't set")
-  command = exec.any_program(program, ["--listen", "127.0.0.1:{port}"])
-  :started(server) = exec.start(command, exec.Start { output: :pipe, error: :inherit })
-    else panic("the server didn't start")
-  if Exec.stream(server, :output)?.next() is none { panic("the server didn't start") }
-
+fn check_full_meadows(port: net.Port) {
   // Meadow 0 goes all the way to the hills. Its field has 447 open squares, and each is tried once,
   // when a horse may be standing on it.
   counts = tasks.map_index(meadow_count, i => plant_columns(port, i, if i == 0 { 33 } else { 4 }))
   if counts[0] < 430 { panic("only {counts[0]} poles were planted") }
   if counts[1..].any(count => count != counts[1]) { panic("the same race went differently") }
+}
 
-  check_longest_run(port)
-  check_many_runs(port)
-
-  if exec.stop(server, :term, 10s) is not :exited(0) { panic("the server didn't stop cleanly") }
+fn main() {
+  clients.with_server(port => {
+    check_full_meadows(port)
+    check_longest_run(port)
+    check_many_runs(port)
+  })
 }
