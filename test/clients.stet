@@ -51,3 +51,12 @@ pub fn host_computers(port: net.Port, meadow: Str) -> net.Conn {
   _ = read_turn(host)
   host
 }
+
+// Each of these hosts has a race under way, which five sly riders will finish if the host goes out.
+pub fn host_many(port: net.Port, prefix: Str, count: Size) -> List<net.Conn> {
+  List.filled_by(count, index => host_computers(port, "{prefix}{index}"))
+}
+
+pub fn send_all(clients: [net.Conn], line: Str) {
+  for client in clients { client.add(line.bytes) }
+}
