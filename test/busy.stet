@@ -67,8 +67,28 @@ fn check_hang_ups(port: net.Port) {
   if races.any(race => race != races[0]) { panic("the same race went differently") }
 }
 
+// A timeout is judged by when it was sent, as the seconds in its refusal show.
+fn check_early_timeout(port: net.Port) {
+  hosts = host_many(port, "early", busy_count)
+  ann = join(port, "ann", "early")
+  bob = join(port, "bob", "early")
+  ann.add("invite dobbin sly\nstart 7\n".bytes)
+  _ = read_turn(bob)
+  send_all(hosts, "retire\n")
+  bob.add("timeout\n".bytes)
+
+  _ = tasks.limit_waits(5m, () => Net.wait_for_any([bob.id()], []))
+  answer = read_until(bob, text => text.ends_with("\n"))
+  seconds = answer.trim_prefix("ann still has ").trim_suffix(" seconds.\n").to_int()
+  if seconds is not some(178..=180) { panic("as the turn began, a timeout got: {answer}") }
+
+  // Leaving with a reset spares the server the rest of these races.
+  for host in hosts { net.reset(host) }
+}
+
 fn main() {
   clients.with_server(port => {
+    check_early_timeout(port)
     check_retirements(port)
     check_hang_ups(port)
   })
