@@ -5,6 +5,7 @@ import tasks
 import server/config
 import server/listener
 import ./command { Command, Seat }
+import ./computer
 import ./state { Shared }
 
 const max_line_size = 256
@@ -29,6 +30,10 @@ fn leave(seat: Seat) {
 }
 
 pub fn handle_connection(edit connection: listener.Connection) {
+  // All connections share one core, and a timeout is judged when it's read. So nothing that a
+  // player does, even hanging up, may keep the others waiting while a computer rider thinks.
+  claim never uses computer.choose_move
+
   connection.send(greeting)
   player = admit(edit connection) else return
   serve_player(edit connection, player.seat)
