@@ -22,12 +22,15 @@
     turn, and always can from then on.
 12. A computer rider plays by the same rules as I do, and its move is always the best by its style's
     tests, which README.md lists.
-13. I never wait for a computer rider. Once a command or a departure has been dealt with, any race
-    under way has a person to move.
+13. I never wait for a computer rider, except while it thinks. Once a command or a departure has been
+    dealt with, along with the computer turns that it led to, any race under way has a person to move.
 14. Computer riders never cost a person a seat in the meadow or a ride in a race, and never keep a
     meadow open.
 15. An undo gives back exactly the position that I moved from.
 16. Nobody can take back another person's move, or undo twice in one race.
+17. If I move with more than two seconds to spare, I'm never timed out, however busy computer riders
+    are. A call that's sent more than two seconds early is refused.
+18. Nobody's command, coming or going takes effect in the middle of a run of computer turns.
 
 ## Other rules that a player would notice
 - Every swing is counterclockwise, and anyone may pull up any pole.
@@ -53,8 +56,11 @@
 - Computer riders count as riders for every rule, including nightfall and a watcher's wait. If no
   person has a horse left, they finish the race at once. A `try` shows only the move tried.
 - In an unbroken run of computer turns, each gets only its move's line and the horses' lines, except
-  the last, which is reported in full, as is whatever led to the run. Even the longest run takes well
-  under a second, and disconnects nobody who keeps reading.
+  the last, which is reported in full, as is whatever led to the run. On a quiet server even the
+  longest run takes well under a second. No run disconnects anyone who keeps reading.
+- A run's news is sent all together when it ends, along with that of whatever led to it. Lines that
+  are typed meanwhile are answered afterward, and a rider who hangs up meanwhile goes out afterward.
+  Meadows share the computer riders' time a turn each, so a short run doesn't wait for long ones.
 - An `undo` takes back the caller's latest move and the computer turns that followed, none of which
   then count among the 60. It's too late once another person has moved, even if they took that back,
   or a rider has gone out. A rider who was already out is a watcher, whose going makes no difference.
@@ -66,6 +72,7 @@
   a timeout after 3 minutes, and so may a watcher once just one horse is left. A call that's too early
   is answered privately, with the seconds that this caller still has to wait.
 - Both waits count from when the race starts, the turn passes to that rider or they take back a move.
+  After computer turns, that's when the last of them is played.
   A refused command, a try, a look, or someone else's coming or going doesn't restart the clock.
 - Commands and names ignore case. A name is 1 to 16 ASCII letters or digits, and is free again as
   soon as its player leaves. There are no passwords, so anyone who knows a meadow's name can join.

@@ -66,6 +66,9 @@ From there, `plant d17`, `plant d32` and `plant e28` reach the hills.
 A meadow holds five computer riders besides its people. A race has six horses at most, so they take
 the places that people leave. They move at once, and finish the race if no person has a horse left.
 
+On a server that's busy with computer riders, their meadows may wait, and nobody's clock runs
+meanwhile. Joining and playing in any other meadow is answered within a second, even with 1,000 busy.
+
 | Style | The moves that it considers |
 |-|-|
 | `gentle`, the default | Those within 2 rows and 2 columns of its horse, or all of them if none is that near |
@@ -104,8 +107,10 @@ Of a computer rider:
 
 - It always has a legal move, and the one that it plays is the best of those that its style
   considers, by the four tests above. That turn follows the same rules as a person's.
-- Nobody waits for it. It moves as soon as its turn comes, and computer riders play on only until
-  it's a person's turn or the race is over.
+- Its turn is never forgotten: the server's list of runs has exactly the meadows where one is to move.
+  Each of its turns brings nightfall nearer, so a run of them ends.
+- No command, arrival or departure takes effect in the middle of a run, and no connection's task ever
+  does a computer rider's thinking.
 
 Of a meadow, whose players wait in one line for the next race:
 
@@ -122,10 +127,13 @@ Of a meadow, whose players wait in one line for the next race:
   A watcher, who is anyone with no horse in the race, can come or go without costing you that.
 - Nobody can undo twice in one race, one rider's undo doesn't use up another's, and a new race gives
   everyone theirs again. No undo brings back a horse, or changes a race that's over.
-- The clock restarts when a race starts, after a move or an undo, and when the rider to move goes out,
-  and at no other time.
-- A `timeout` retires the rider to move once that clock shows 3 minutes, and never sooner. While two
-  or more horses are racing, a watcher has to wait 15 minutes.
+- The clock restarts when a race starts, after a person's or a computer rider's move, after an undo,
+  and when the rider to move goes out, and at no other time.
+- A `timeout` retires the rider to move if that clock shows 3 minutes when the server reads the call,
+  and never sooner. While two or more horses are racing, a watcher has to wait 15 minutes. Reading
+  takes a moment, so allow a margin of two seconds: a call that's sent earlier than that is refused,
+  and a move with more than that to spare is played, however busy computer riders are. That margin is
+  only tested.
 - A watcher can't disturb a race of two or more horses in the first 15 minutes of a turn. That's
   proved only of what their commands do to the race itself. A watcher can still get a rider
   disconnected, as described below.
@@ -137,7 +145,8 @@ Of the server's state:
 - The reply to an `invite`, a `dismiss`, a `start`, a move, an `undo`, a `try`, a `look`, a `retire`
   or a `timeout` is queued, whole and once, for exactly the people whom it's for. The exception is
   someone who already has so much news waiting that this would take it past 64 KB. Their connection
-  is marked to end instead.
+  is marked to end instead. A reply that leads to computer turns is held, whole, and queued ahead of
+  their news when the run ends.
 - Joining, playing and leaving change nothing in any other meadow, and tell nobody there.
 - A meadow is kept only while it has a person.
 
@@ -165,6 +174,11 @@ are checked at run time, where a failure would end one connection and cancel its
   races compare those with a model that remembers the whole race.
 - That a run is quick and fits in a player's queue. test/run.stet gives five sly riders with the
   longest names a second for all 60 turns.
+- That the runs on the server's list get played, and that players are told just what instant computer
+  riders would tell them, which generated meadows check with slow ones.
+- That busy computer riders hold up no other meadow, and no timeout. test/busy.stet has 300 meadows of
+  five sly riders. slow/busy.stet has 1,000, and slow/timeout.stet waits out a real turn among them.
+  The gate doesn't run those two, and each says how to.
 - That the server gives a meadow the real time and keeps its changes, and the news of a newcomer.
 - Sending the queued news, freeing a seat when its connection ends, the limits on a connection, and
   players who act at once or stop reading. test/run.stet runs the built server with 300 players,
@@ -176,5 +190,5 @@ Turning newcomers away from a full server is neither proved nor tested.
 
 The rules are in src/geometry.stet, field.stet, swing.stet and race.stet, and computer.stet chooses
 a computer rider's move. picture.stet and commentary.stet show a race. command.stet reads a player's
-line, meadow.stet carries it out, state.stet holds the meadows and each player's news, and talk.stet
-serves a connection.
+line, meadow.stet carries it out, and venue.stet decides when. state.stet holds the meadows and each
+player's news, talk.stet serves a connection, and runs.stet plays the computer turns.

@@ -5,6 +5,18 @@ import ./race { Horse, Move, Race, has_a_move }
 
 pub type Style = gentle | steady | sly
 
+// All that a computer rider's choice depends on, so that it can think away from its meadow.
+pub data Turn { race: Race, style: Style } where not race.is_over()
+
+pub type Choice { pub readonly turn: Turn, pub readonly move: Move }
+  claim is_best(@turn.race, @turn.style, @move)
+
+pub fn Turn.choose(self) -> Choice {
+  claim identical(result.turn, self)
+
+  Choice { turn: self, move: choose_move(@race, @style) }
+}
+
 // A gentle rider keeps within this many rows and columns of its horse, if it can.
 const gentle_reach = 2
 

@@ -6,6 +6,7 @@ import cli
 import net
 import tasks
 import server/listener
+import ./runs
 import ./state { Shared }
 import ./talk
 
@@ -24,6 +25,7 @@ fn main() {
       port => Console.line("listening on {address.line_with_port(port)}"),
       connection => talk.handle_connection(edit connection),
       talk.send_goodbye,
+      background: runs.play_all,
     )
     if not has_listened { tasks.quit(1) }
   }

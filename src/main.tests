@@ -799,6 +799,39 @@ test "a move and a rival's going, at once, leave a person to move" with scenario
   })
 }
 
+test "whatever is typed as a run begins is answered before it or after it" with scenarios {
+  with_server(() => {
+    _ = race_against(["dobbin steady"], 7)
+    gather(["cy", "di"])
+    heard = send_at_once([
+      ("ann", "retire\nquit\n"),
+      ("cy", "look\n".repeat(5)),
+      ("di", "quit\n"),
+      ("ed", "join ed\n"),
+    ])
+    opening = "ann's horse retires from the race.\nTurn 1 of 60: dobbin to move.\n"
+    for text in heard[..2] {
+      after = text.cut_text(opening).1 else panic("ann didn't retire")
+      (run, _) = after.cut_text("Type start for a new race.\n")
+      expect is_dobbins_win("{run}Type start for a new race.\n")
+      expect not run.contains(" has ") and text.count("dobbin to move.") == 1
+    }
+
+    expect heard[0].cut_text("Goodbye.\n").0.contains("dobbin wins!")
+    expect heard[3].contains("ed has joined.")
+    expect (heard[1] + receive("cy")).count("di has left.\n") == 1
+  })
+}
+
+test "a newcomer gets in between the runs of someone who keeps starting them" with scenarios {
+  with_server(() => {
+    _ = race_against(["dobbin steady"], 7)
+    heard = send_at_once([("ann", "retire\nstart 7\n".repeat(20)), ("cy", "join cy\n")])
+    (before, after) = heard[0].cut_text("cy has joined.")
+    expect after is not none and before.count(" starts a race ") < 20
+  })
+}
+
 const no_move = "You have no move to take back.\n"
 const undo_used = "You have already taken back a move in this race.\n"
 

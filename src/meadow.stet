@@ -1,7 +1,7 @@
 // A meadow is where a few players meet to race.
 import ./command { Action, Name }
 import ./commentary
-import ./computer { Style }
+import ./computer { Choice, Style, Turn }
 import ./field { FieldNumber }
 import ./picture
 import ./race { Move, Race, Refusal, Stride }
@@ -43,11 +43,6 @@ pub type Meadow {
     every horse in race.horses { @players.any(player => player.name == horse.rider) }
   }
 
-  // Nor for a computer rider.
-  claim if @race is some(race) and race.rider_to_move() is some(rider) {
-    any player in @players { player.name == rider and player.is_person() }
-  }
-
   // An undo would give the turn to a person, and neither bring a horse back nor take one out.
   claim if @race is some(race) and not race.is_over() and @moved_from is some(before) {
     (any player in @players { before.rider_to_move() == player.name and player.is_person() })
@@ -75,6 +70,17 @@ fn Meadow.computer_count(self) -> Int { @players.count(player => not player.is_p
 
 fn Meadow.is_racing(self) -> Bool { @race is some(race) and not race.is_over() }
 
+// A run of computer turns is under way. Until `ride` has ended it, nobody may come, go or act.
+pub fn Meadow.is_mid_run(self) -> Bool {
+  // Otherwise a race that's under way has a person to move.
+  claim result
+    == (@race is some(race)
+      and race.rider_to_move() is some(rider)
+      and not any player in @players { player.name == rider and player.is_person() })
+
+  @race is some(race) and computer_to_move(race, @players) is not none
+}
+
 fn Meadow.roll_call(self) -> Text {
   entries = @players.map(player => {
     if player.style is some(style) { "{player.name} ({style.name})" } else { "{player.name}" }
@@ -92,6 +98,7 @@ pub table JoinRefusal | advice: Str {
 
 // Returns the news for everyone in the meadow.
 pub fn Meadow.join(edit self, name: Name) -> Text fails JoinRefusal {
+  proved require not @is_mid_run()
   claim succeeds == (not (old self).has_player(name) and (old self).person_count() < 6)
   claim @players == if succeeds { old @players + [Player { name }] } else { old @players }
 
@@ -116,6 +123,8 @@ pub fn Meadow.welcome(self) -> Text {
 
 // Returns the news for those who remain.
 pub fn Meadow.leave(edit self, name: Name, now: MonotonicTime) -> Text {
+  proved require not @is_mid_run()
+
   // This runs as a connection ends, where a panic would leave the seat taken for good.
   claim never panics
   claim @players == (old @players).filter(player => player.name != name)
@@ -136,10 +145,6 @@ pub fn Meadow.leave(edit self, name: Name, now: MonotonicTime) -> Text {
     news += @retire(name, now) catch _ {
       panic("a rider can always retire from a race that's under way")
     }
-  }
-
-  prove if @race is some(race) and race.rider_to_move() is some(rider) {
-    rider != name and any player in @players { player.name == rider and player.is_person() }
   }
 
   @players.retain(player => player.name != name)
@@ -177,6 +182,8 @@ pub fn Meadow.act(
   fresh_field: FieldNumber,
   now: MonotonicTime,
 ) -> Reply {
+  proved require not @is_mid_run()
+
   // Everyone is told of an action that goes ahead. Any other is answered privately, and changes
   // nothing, not even the clock.
   spec is_accepted = (old self).accepts(name, action, now)
@@ -190,9 +197,8 @@ pub fn Meadow.act(
   // back of the line for the next.
   claim if is_accepted and action is :start(number) {
     riders = (old self).next_riders()
-    start_line = Race(field.generate(number else fresh_field), riders)
     @race is some(race)
-      and is_computer_run(start_line, race, old @players)
+      and identical(race, Race(field.generate(number else fresh_field), riders))
       and @turn_began == now
       and any place, first in old @players {
         first.name == riders[0] and @players == (old @players).without(place) + [first]
@@ -212,15 +218,14 @@ pub fn Meadow.act(
 
   claim if action is :play(_) | :undo | :retire | :timeout { @players == old @players }
 
-  // A move is one turn of the race, and restarts the clock. The news is of that very turn, and then
-  // of any computer turns that follow it.
+  // A move is one turn of the race, and restarts the clock. The news is of that very turn.
   claim if is_accepted and action is :play(move) and old @race is some(before) {
     (after, strides) = before.after_move(name, move)
     @race is some(race)
-      and is_computer_run(after, race, @players)
+      and identical(race, after)
       and @turn_began == now
       and result is :to_everyone(news)
-      and news == turn_news(name, move, after, strides) + news_of_computers(after, @players)
+      and news == turn_news(name, move, after, strides)
   }
 
   // What an undo can go back to is the position that the latest move was made from, and a new race
@@ -360,9 +365,8 @@ fn Meadow.start(edit self, name: Name, number: FieldNumber, now: MonotonicTime) 
   if @is_racing() { return :to_player(race_under_way) }
 
   riders = @next_riders()
-  var race = Race(field.generate(number), riders)
-  var news = "{name} starts a race on field {number}.\n{overview(race)}"
-  news += ride_computers(edit race, @players)
+  race = Race(field.generate(number), riders)
+  news = "{name} starts a race on field {number}.\n{overview(race)}"
   @race = race
   @turn_began = now
   @moved_from = none
@@ -377,13 +381,14 @@ fn Meadow.start(edit self, name: Name, number: FieldNumber, now: MonotonicTime) 
 }
 
 fn Meadow.play(edit self, name: Name, move: Move, now: MonotonicTime) -> Text fails Refusal {
+  proved require not @is_mid_run()
+
   edit race = @race else fail Refusal.race_over
   before = copy race
   strides = race.play(name, move)
   @moved_from = before
   @turn_began = now
-  news = turn_news(name, move, race, strides)
-  news + ride_computers(edit race, @players)
+  turn_news(name, move, race, strides)
 }
 
 const no_move_to_undo = "You have no move to take back.\n"
@@ -416,12 +421,13 @@ pub proof fn undo_reverses_a_move(
   now: MonotonicTime,
   later: MonotonicTime,
 ) {
-  require meadow.accepts(mover, :play(move), now)
+  require not meadow.is_mid_run() and meadow.accepts(mover, :play(move), now)
 
   claim if meadow.after(mover, :play(move), now) returns moved {
     moved.accepts(caller, :undo, later)
         == (caller == mover and moved.is_racing() and not meadow.undo_users.has(mover))
-      and if moved.accepts(caller, :undo, later)
+      and if not moved.is_mid_run()
+          and moved.accepts(caller, :undo, later)
           and moved.after(caller, :undo, later) returns undone {
             identical(undone.race, meadow.race)
           }
@@ -430,6 +436,8 @@ pub proof fn undo_reverses_a_move(
 
 // What `act` would make of this meadow.
 fn Meadow.after(self, name: Name, action: Action, now: MonotonicTime) -> Meadow {
+  proved require not @is_mid_run()
+
   var meadow = copy self
   _ = meadow.act(name, action, 0, now)
   meadow
@@ -450,7 +458,7 @@ spec fn Meadow.has_retired(self, before: Meadow, rider: Str, now: MonotonicTime)
   race = before.race else return false
   race.after_retiring(rider) returns after
     and @race is some(latest)
-    and is_computer_run(after, latest, before.players)
+    and identical(latest, after)
     and @moved_from is none
     and @turn_began == if race.rider_to_move() == rider { now } else { before.turn_began }
 }
@@ -461,8 +469,7 @@ fn Meadow.retire(edit self, name: Str, now: MonotonicTime) -> Text fails Refusal
   race.retire(name)
   @moved_from = none
   if was_to_move { @turn_began = now }
-  news = "{name}'s horse retires from the race.\n{commentary.status(race)}"
-  news + ride_computers(edit race, @players)
+  "{name}'s horse retires from the race.\n{commentary.status(race)}"
 }
 
 // The player whose turn it is, with their style, if that's a computer rider.
@@ -476,79 +483,45 @@ fn computer_to_move(race: Race, players: [Player]) -> (Name, Style)? {
   (player.name, try player.style)
 }
 
-// A computer rider is to move, and plays a legal move that's the best for its style.
-spec fn is_computer_turn(before: Race, after: Race, players: [Player]) -> Bool {
-  (_, style) = computer_to_move(before, players) else return false
-  any move: Move {
-    before.allows(move)
-      and computer.is_best(before, style, move)
-      and identical(after, before.position_after(move))
-  }
-}
-
-// Whether this many computer turns, and nothing else, lead from one position to the other.
-spec fn leads_to(before: Race, after: Race, players: [Player], turns: Int) -> Bool {
-  decreases turns
-
-  if turns <= 0 { return identical(after, before) }
-  any last: Race {
-    leads_to(before, last, players, turns - 1) and is_computer_turn(last, after, players)
-  }
-}
-
-proof fn one_more_turn(before: Race, last: Race, after: Race, players: [Player], turns: Int) {
-  require turns >= 0 and leads_to(before, last, players, turns)
-  require is_computer_turn(last, after, players)
-  claim leads_to(before, after, players, turns + 1)
-}
-
-// Computer riders have played for as long as it was their turn, which may be not at all.
-spec fn is_computer_run(before: Race, after: Race, players: [Player]) -> Bool {
-  leads_to(before, after, players, after.turn_number - before.turn_number)
-    and computer_to_move(after, players) is none
-}
-
-// Plays on until a person is to move or the race is over, and returns the news. Only the last turn
-// is reported in full, so that the rest doesn't scroll away or fill an outbox.
-fn ride_computers(edit race: Race, players: [Player]) -> Text {
-  claim never panics
-  claim terminates
-  claim is_computer_run(old race, race, players)
-  claim every anyone: Text { race.has_rider(anyone) == (old race).has_rider(anyone) }
-
-  var news: Text = ""
-  while computer_to_move(race, players) is some((rider, style)) {
-    // Nothing but computer turns has happened so far, and each brings nightfall nearer.
-    invariant leads_to(old race, race, players, race.turn_number - (old race).turn_number)
-    invariant every anyone: Text { race.has_rider(anyone) == (old race).has_rider(anyone) }
-    decreases 61 - race.turn_number
-
-    move = computer.choose_move(race, style)
-    spec before = race
-    strides = race.play(rider, move) catch _ { panic("a computer rider's move is always legal") }
-    prove identical(race, before.position_after(move))
-    prove is_computer_turn(before, race, players)
-    proof one_more_turn(
-      old race,
-      before,
-      race,
-      players,
-      before.turn_number - (old race).turn_number,
-    )
-    news += if computer_to_move(race, players) is none {
-      turn_news(rider, move, race, strides)
-    } else {
-      commentary.move(rider, move) + commentary.strides(race, strides)
+// What the computer rider that's to move has to think about.
+pub fn Meadow.computer_turn(self) -> Turn? {
+  claim (result is not none) == @is_mid_run()
+  claim if result is some(turn) {
+    identical(@race, some(turn.race)) and any player in @players {
+      turn.race.rider_to_move() == player.name and player.style == turn.style
     }
   }
 
-  news
+  race = try @race
+  (_, style) = try computer_to_move(race, @players)
+  Turn { race, style }
 }
 
-// What `ride_computers` would report.
-fn news_of_computers(race: Race, players: [Player]) -> Text {
-  var rest = copy race
-  ride_computers(edit rest, players)
+// Plays one computer turn, and returns the news. Only the last turn of a run is reported in full,
+// so that the rest doesn't scroll away or fill an outbox.
+pub fn Meadow.ride(edit self, choice: Choice, now: MonotonicTime) -> Text {
+  proved require @computer_turn() == choice.turn
+  claim never panics
+
+  // It's a turn like a person's, and brings nightfall nearer, so a run has to end.
+  claim @race is some(race)
+    and identical(race, choice.turn.race.position_after(choice.move))
+    and race.turn_number == choice.turn.race.turn_number + 1
+    and every anyone: Text { race.has_rider(anyone) == choice.turn.race.has_rider(anyone) }
+
+  // However long computer riders took, the next rider has a full clock. An undo still goes back to
+  // the latest move that a person made.
+  claim identical(self, Meadow { ..old self, race: @race, turn_began: now })
+
+  rider = choice.turn.race.rider_to_move() else panic("a turn is of a race that's under way")
+  (race, strides) = choice.turn.race.after_move(rider, choice.move) catch _ {
+    panic("a computer rider's move is always legal")
+  }
+
+  @race = race
+  @turn_began = now
+  if not @is_mid_run() { return turn_news(rider, choice.move, race, strides) }
+  commentary.move(rider, choice.move) + commentary.strides(race, strides)
 }
 
 // How long a turn has to last before this player may call a timeout.

@@ -13,6 +13,13 @@ test "the clock runs out at exactly three minutes, whoever else leaves meanwhile
 type Who = ann | bob | cat
 type Step = come(Who) | go(Who) | start(Who) | retire(Who) | timeout(Who) | move(u16)
 
+// Plays any computer turns that are due, as a venue would, and returns their news.
+fn Meadow.finish_run(edit self, now: MonotonicTime) -> Text {
+  var news: Text = ""
+  while @computer_turn() is some(turn) { news += @ride(turn.choose(), now) }
+  news
+}
+
 // Plants on the numbered square, or pulls up the pole that's there, for whoever's turn it is.
 fn Meadow.take_turn(edit self, number: Int, now: MonotonicTime) {
   race = @race else return
@@ -20,6 +27,7 @@ fn Meadow.take_turn(edit self, number: Int, now: MonotonicTime) {
   square = Square { column: number % field.width, row: number / field.width % field.height }
   move: Move = if race.poles.has(square) { :pull(square) } else { :plant(square) }
   _ = @act(rider, :play(move), 0, now)
+  _ = @finish_run(now)
 }
 
 fn Meadow.act_if_present(edit self, who: Who, action: Action, now: MonotonicTime) {
@@ -209,7 +217,12 @@ test "players are shown where every horse and pole is" (number: FieldNumber, pla
 fn Meadow.hold_race(edit self, now: MonotonicTime) -> Text {
   _ = @act("ann", :start(7), 0, now)
   riders = (@race else panic("a race was started")).horses.map(horse => horse.rider).join(" ")
-  for name in @people() { _ = @act(name, :retire, 0, now) }
+  _ = @finish_run(now)
+  for name in @people() {
+    _ = @act(name, :retire, 0, now)
+    _ = @finish_run(now)
+  }
+
   riders
 }
 
@@ -239,8 +252,9 @@ test "a computer rider is a rival for a watcher's wait, and its move leaves a fu
   _ = meadow.join("cy")
   expect meadow.act("cy", :timeout, 0, began + 3m) == :to_player("ann still has 720 seconds.\n")
   if each(false, true) {
-    expect meadow.act("cy", :timeout, 0, began + 15m) is :to_everyone(news)
-      and news.contains("dobbin's horse reaches the hills after 3 turns. dobbin wins!\n")
+    expect meadow.act("cy", :timeout, 0, began + 15m) is :to_everyone(_)
+    expect meadow.finish_run(began + 15m)
+      .contains("dobbin's horse reaches the hills after 3 turns. dobbin wins!\n")
   } else {
     meadow.take_turn(5, began + 10m)
     expect meadow.act("cy", :timeout, 0, began + 10m) == :to_player("ann still has 900 seconds.\n")
@@ -254,7 +268,11 @@ type FewSteps = List<Step> where it.size <= 12
 fn Meadow.news_of(edit self, step: Step, now: MonotonicTime) -> Text? {
   (name, action): (Text, Action) = match step {
     :come(who) => return if @has_player(who.name) { none } else { @join(Name(who.name)) }
-    :go(who) => return if @person_count() > 1 { @leave(Name(who.name), now) } else { none }
+    :go(who) => return if @person_count() > 1 {
+      @leave(Name(who.name), now) + @finish_run(now)
+    } else {
+      none
+    }
     :start(who) => (who.name, :start(none))
     :retire(who) => (who.name, :retire)
     :timeout(who) => (who.name, :timeout)
@@ -265,7 +283,11 @@ fn Meadow.news_of(edit self, step: Step, now: MonotonicTime) -> Text? {
   }
 
   if not @has_player(name) { return none }
-  if @act(Name(name), action, 7, now) is :to_everyone(news) { news } else { none }
+  if @act(Name(name), action, 7, now) is :to_everyone(news) {
+    news + @finish_run(now)
+  } else {
+    none
+  }
 }
 
 test "in any company a person is next, every turn is told, and a run has one picture" (

@@ -3,34 +3,46 @@
 import shared_state { SharedState, Table, Tx, Visitor }
 import tasks
 import ./command { Action, Name, Seat }
+import ./computer { Choice, Turn }
 import ./field { FieldNumber }
-import ./meadow { Meadow }
+import ./venue { Venue }
 
 pub const max_outbox_size = 64 << 10  // A player who falls further behind is disconnected.
 const output_added = tasks.Notify.new()
+const run_ended = tasks.Notify.new()
+pub const run_began = tasks.Notify.new()
 
 // If `is_last` is set, the connection ends once `text` has been sent.
 pub data Outbox { text: Text = "", is_last: Bool = false }
 
 pub shared port Shared = SharedState<State>
 
-pub type State { meadows: Table<Text, Meadow> = Table(), outboxes: Table<Seat, Outbox> = Table() }
+pub type State {
+  venues: Table<Text, Venue> = Table(),
+  outboxes: Table<Seat, Outbox> = Table(),
+  runs: Table<Text, ()> = Table(),  // the meadows that have a computer rider to move
+}
   // A meadow, and its last race, is kept only while a person is in it.
   claim every name: Text {
-    if @meadows.get(name) is some(meadow) {
-      any person: Name { meadow.has_person(person) }
+    if @venues.get(name) is some(venue) {
+      any person: Name { venue.has_person(person) }
     }
   }
 
   // Every person has an outbox, and nobody else has.
   claim every seat: Seat {
-    @outboxes.has(seat)
-      == (@meadows.get(seat.meadow) is some(meadow) and meadow.has_person(seat.name))
+    @outboxes.has(seat) == (@venues.get(seat.meadow) is some(venue) and venue.has_person(seat.name))
+  }
+
+  // No computer rider's turn is forgotten.
+  claim every name: Text {
+    @runs.has(name) == (@venues.get(name) is some(venue) and venue.is_mid_run())
   }
 
 fn State.visit_tables(edit self, edit visitor: Visitor) {
-  @meadows.visit(edit visitor)
+  @venues.visit(edit visitor)
   @outboxes.visit(edit visitor)
+  @runs.visit(edit visitor)
 }
 
 pub fn new() -> SharedState<State> { shared_state.new(State {}, State.visit_tables) }
@@ -38,7 +50,7 @@ pub fn new() -> SharedState<State> { shared_state.new(State {}, State.visit_tabl
 // Nothing has changed, or been said, outside this meadow.
 spec fn State.is_same_outside(self, before: State, meadow: Name) -> Bool {
   (every other: Text {
-    other == meadow or identical(@meadows.get(other), before.meadows.get(other))
+    other == meadow or identical(@venues.get(other), before.venues.get(other))
   })
     and every seat: Seat {
       seat.meadow == meadow or @outboxes.get(seat) == before.outboxes.get(seat)
@@ -50,20 +62,21 @@ pub fn State.join(edit self, edit tx: Tx, seat: Seat) {
   claim if succeeds { not (old @outboxes).has(seat) and @outboxes.has(seat) }
   claim @is_same_outside(old self, seat.meadow)
 
-  news = @meadows.get_or_insert(seat.meadow, Meadow(Clock.monotonic())).join(seat.name)
+  news = @venues.get_or_insert(seat.meadow, Venue(Clock.monotonic())).join(seat.name)
   @outboxes.put(seat, Outbox {})
   @tell_everyone(edit tx, seat.meadow, news)
-  @tell(edit tx, seat, @meadows.at(seat.meadow).welcome())
+  @tell(edit tx, seat, @venues.at(seat.meadow).welcome())
 }
 
 pub fn State.act(edit self, edit tx: Tx, seat: Seat, action: Action) {
   // The meadow's reply reaches just those whom it's for.
-  claim Meadow.act.calls.size == 1
-  claim every Meadow.act(_, name, done, _, _) returned reply {
+  claim Venue.act.calls.size == 1
+  claim every Venue.act(_, name, done, _, _) returned reply {
     name == seat.name and done == action and every listener: Seat {
       match reply {
-        :to_player(text) if listener == seat => @has_told(old self, listener, text)
-        :to_everyone(text) if listener.meadow == seat.meadow => @has_told(old self, listener, text)
+        some(:to_player(text)) if listener == seat => @has_told(old self, listener, text)
+        some(:to_everyone(text)) if listener.meadow == seat.meadow =>
+          @has_told(old self, listener, text)
         else => @outboxes.get(listener) == (old @outboxes).get(listener)
       }
     }
@@ -72,9 +85,10 @@ pub fn State.act(edit self, edit tx: Tx, seat: Seat, action: Action) {
   claim @is_same_outside(old self, seat.meadow)
 
   fresh_field = FieldNumber(Random.below(field.field_count))
-  match @meadows.at_to_edit(seat.meadow).act(seat.name, action, fresh_field, Clock.monotonic()) {
-    :to_player(text) => @tell(edit tx, seat, text)
-    :to_everyone(text) => @tell_everyone(edit tx, seat.meadow, text)
+  match @venues.at_to_edit(seat.meadow).act(seat.name, action, fresh_field, Clock.monotonic()) {
+    some(:to_player(text)) => @tell(edit tx, seat, text)
+    some(:to_everyone(text)) => @tell_everyone(edit tx, seat.meadow, text)
+    none => begin_run(edit @runs, edit tx, seat.meadow)
   }
 }
 
@@ -84,9 +98,11 @@ pub fn State.leave(edit self, edit tx: Tx, seat: Seat) {
     @outboxes.has(other) == (other != seat and (old @outboxes).has(other))
   }
 
-  claim every Meadow.leave(_, _, _) returned news {
+  claim every Venue.leave(_, _, _) returned ready {
     every other: Seat {
-      if other.meadow == seat.meadow and other != seat { @has_told(old self, other, news) }
+      if ready is some(news) and other.meadow == seat.meadow and other != seat {
+        @has_told(old self, other, news)
+      }
     }
   }
 
@@ -97,13 +113,55 @@ pub fn State.leave(edit self, edit tx: Tx, seat: Seat) {
   @outboxes.remove(seat)
 
   // The meadow goes first, so that its computer riders don't finish a race that nobody will see.
-  if @meadows.at(seat.meadow).people().all(name => name == seat.name) {
-    return @meadows.remove(seat.meadow)
+  if @venues.at(seat.meadow).people().all(name => name == seat.name) {
+    @venues.remove(seat.meadow)
+    return end_run(edit @runs, edit tx, seat.meadow)
   }
 
-  news = @meadows.at_to_edit(seat.meadow).leave(seat.name, Clock.monotonic())
-  @tell_everyone(edit tx, seat.meadow, news)
+  match @venues.at_to_edit(seat.meadow).leave(seat.name, Clock.monotonic()) {
+    some(news) => @tell_everyone(edit tx, seat.meadow, news)
+    none => begin_run(edit @runs, edit tx, seat.meadow)
+  }
 }
+
+fn begin_run(edit runs: Table<Text, ()>, edit tx: Tx, meadow: Name) {
+  runs.put(meadow, ())
+  tx.wake_all(run_began)
+}
+
+fn end_run(edit runs: Table<Text, ()>, edit tx: Tx, meadow: Name) {
+  runs.remove(meadow)
+  tx.wake_all(run_end_signal(meadow))
+}
+
+pub fn State.meadows_mid_run(self) -> List<Text> { @runs.keys() }
+
+pub fn State.computer_turn(self, meadow: Str) -> Turn? { (try @venues.get(meadow)).computer_turn() }
+
+pub fn State.ride(edit self, edit tx: Tx, meadow: Name, choice: Choice) {
+  // The news of a run reaches everyone in its meadow.
+  claim every Venue.ride(_, _, _) returned ready {
+    every seat: Seat {
+      if ready is some(news) and seat.meadow == meadow {
+        @has_told(old self, seat, news)
+      } else {
+        @outboxes.get(seat) == (old @outboxes).get(seat)
+      }
+    }
+  }
+
+  claim @is_same_outside(old self, meadow)
+
+  // While the rider was thinking, its people may have gone, and others taken the meadow's name.
+  if @computer_turn(meadow) != choice.turn { return }
+  news = @venues.at_to_edit(meadow).ride(choice, Clock.monotonic()) else return
+  end_run(edit @runs, edit tx, meadow)
+  @tell_everyone(edit tx, meadow, news)
+}
+
+pub fn State.is_mid_run(self, meadow: Name) -> Bool { @runs.has(meadow) }
+
+pub fn run_end_signal(meadow: Name) -> tasks.Notify { run_ended.derive_from_text(meadow) }
 
 // This is woken whenever the player's outbox gains something.
 pub fn output_signal(seat: Seat) -> tasks.Notify {
@@ -136,7 +194,7 @@ spec fn State.has_told(self, before: State, seat: Seat, text: Str) -> Bool {
 }
 
 fn State.tell(edit self, edit tx: Tx, seat: Seat, text: Str) {
-  claim identical(@meadows, old @meadows)
+  claim identical(@venues, old @venues)
   claim @has_told(old self, seat, text)
   claim every other: Seat {
     other == seat or @outboxes.get(other) == (old @outboxes).get(other)
@@ -150,7 +208,7 @@ fn State.tell(edit self, edit tx: Tx, seat: Seat, text: Str) {
 }
 
 fn State.tell_everyone(edit self, edit tx: Tx, meadow: Name, text: Str) {
-  claim identical(@meadows, old @meadows)
+  claim identical(@venues, old @venues)
   claim every seat: Seat {
     if seat.meadow == meadow {
       @has_told(old self, seat, text)
@@ -159,7 +217,7 @@ fn State.tell_everyone(edit self, edit tx: Tx, meadow: Name, text: Str) {
     }
   }
 
-  people = @meadows.at(meadow).people()
+  people = @venues.at(meadow).people()
   for index, name in people {
     invariant every seat: Seat {
       if seat.meadow == meadow and people[..index].has(seat.name) {

@@ -6,7 +6,9 @@ import server/config
 import server/listener
 import ./command { Command, Seat }
 import ./computer
+import ./meadow { JoinRefusal }
 import ./state { Shared }
+import ./venue { NotYet }
 
 const max_line_size = 256
 
@@ -51,7 +53,7 @@ fn admit(edit connection: listener.Connection) -> Player? {
           return none
         }
 
-        shared_state.change(Shared, (all, tx) => all.join(edit tx, seat)) catch refusal {
+        join(edit connection, seat) catch JoinRefusal(refusal) {
           connection.send("{refusal.advice}\n")
           continue
         }
@@ -68,26 +70,63 @@ fn admit(edit connection: listener.Connection) -> Player? {
   }
 }
 
-fn serve_player(edit connection: listener.Connection, seat: Seat) {
+fn join(edit connection: listener.Connection, seat: Seat) {
   loop {
-    outbox = shared_state.change(Shared, (all, _) => all.take_output(seat))
+    shared_state.change(Shared, (all, tx) => all.join(edit tx, seat)) catch NotYet(_) {
+      connection.mark_idle()
+      connection.flush()
+      _ = connection.wait_for(
+        state.run_end_signal(seat.meadow),
+        forever,
+        () => shared_state.read(Shared, all => not all.is_mid_run(seat.meadow)),
+      )
+      continue
+    }
+
+    return
+  }
+}
+
+fn serve_player(edit connection: listener.Connection, seat: Seat) {
+  var next_line: List<u8>? = none  // read, but not yet carried out
+  loop {
+    (outbox, is_mid_run) =
+      shared_state.change(Shared, (all, _) => (all.take_output(seat), all.is_mid_run(seat.meadow)))
     connection.send(outbox.text)
     if outbox.is_last { return }
-
     connection.mark_idle()
-    line = connection.read_line_or(
-      max_line_size,
-      state.output_signal(seat),
-      () => shared_state.read(Shared, all => all.has_output(seat)),
-    ) else continue
+
+    // Even `help` and `quit` are answered after the news of a run, which comes when it ends.
+    if is_mid_run {
+      wait_for_news(edit connection, seat)
+      continue
+    }
+
+    line = next_line.take() else {
+      next_line =
+        connection.read_line_or(max_line_size, state.output_signal(seat), () => has_news(seat))
+      continue
+    }
 
     match understand(edit connection, line) else continue {
       :join(_) => connection.send("You have already joined.\n")
-      :act(action) => shared_state.change(Shared, (all, tx) => all.act(edit tx, seat, action))
+      :act(action) => shared_state.change(
+        Shared,
+        (all, tx) => all.act(edit tx, seat, action),
+      ) catch NotYet(_) {
+        next_line = line
+      }
       :help => connection.send(command.help)
       :quit => return connection.send(farewell)
     }
   }
+}
+
+fn has_news(seat: Seat) -> Bool { shared_state.read(Shared, all => all.has_output(seat)) }
+
+fn wait_for_news(edit connection: listener.Connection, seat: Seat) {
+  connection.flush()
+  _ = connection.wait_for(state.output_signal(seat), forever, () => has_news(seat))
 }
 
 // Returns the line's command. People make typos, so a bad line gets advice and the connection stays

@@ -4,8 +4,6 @@ import net
 import tasks
 import ./clients { host_computers, host_many, join, read_turn, read_until, send_all }
 
-const busy_count = 300
-
 fn within_a_second<R, E>(what: Str, ask: fn() -> R fails E) -> R {
   began = Clock.monotonic()
   answer = ask()
@@ -40,26 +38,33 @@ fn read_race(client: net.Conn) -> Text {
   read_until(client, text => text.ends_with("a new race.\n"))
 }
 
-fn check_retirements(port: net.Port) {
+// Leaving with a reset spares the server the rest of these people's races.
+fn abandon(people: [net.Conn]) {
+  for person in people { net.reset(person) }
+}
+
+fn check_retirements(port: net.Port, busy_count: Size, finish_count: Size) {
   first_host = host_computers(port, "first")
   first_host.add("retire\n".bytes)
   quiet_race = read_race(first_host)
 
   hosts = host_many(port, "retire", busy_count)
   check_quiet_meadows(port, "retire", () => send_all(hosts, "retire\n"))
-  for host in hosts {
+  abandon(hosts[finish_count..])
+  for host in hosts[..finish_count] {
     if read_race(host) != quiet_race { panic("a race went differently on a busy server") }
   }
 }
 
-fn check_hang_ups(port: net.Port) {
+fn check_hang_ups(port: net.Port, busy_count: Size, finish_count: Size) {
   hosts = host_many(port, "hangup", busy_count)
   watchers = List.filled_by(busy_count, index => join(port, "watcher", "hangup{index}"))
   check_quiet_meadows(port, "hangup", () => {
     for host in hosts { Net.close(host) }
   })
 
-  races = watchers.map(watcher => read_race(watcher))
+  abandon(watchers[finish_count..])
+  races = watchers[..finish_count].map(watcher => read_race(watcher))
   if not races[0].starts_with("host has left.\n") or not races[0].contains("Night falls") {
     panic("a watcher got: {races[0]}")
   }
@@ -68,7 +73,7 @@ fn check_hang_ups(port: net.Port) {
 }
 
 // A timeout is judged by when it was sent, as the seconds in its refusal show.
-fn check_early_timeout(port: net.Port) {
+fn check_early_timeout(port: net.Port, busy_count: Size) {
   hosts = host_many(port, "early", busy_count)
   ann = join(port, "ann", "early")
   bob = join(port, "bob", "early")
@@ -81,15 +86,16 @@ fn check_early_timeout(port: net.Port) {
   answer = read_until(bob, text => text.ends_with("\n"))
   seconds = answer.trim_prefix("ann still has ").trim_suffix(" seconds.\n").to_int()
   if seconds is not some(178..=180) { panic("as the turn began, a timeout got: {answer}") }
-
-  // Leaving with a reset spares the server the rest of these races.
-  for host in hosts { net.reset(host) }
+  abandon(hosts)
 }
 
-fn main() {
+// Of the busy meadows, the first `finish_count` see their races out.
+pub fn check(busy_count: Size, finish_count: Size) {
   clients.with_server(port => {
-    check_early_timeout(port)
-    check_retirements(port)
-    check_hang_ups(port)
+    check_early_timeout(port, busy_count)
+    check_retirements(port, busy_count, finish_count)
+    check_hang_ups(port, busy_count, finish_count)
   })
 }
+
+fn main() { check(busy_count: 300, finish_count: 20) }

@@ -1,0 +1,101 @@
+import ./geometry { Square }
+
+type Who = ann | bob | cat
+type Deed = come | go | start | retire | undo | timeout | plant(u8)
+
+// Someone does something, or a computer rider takes this many minutes over its turn.
+type Step = person(Who, Deed) | computer(u8)
+type Steps = List<Step> where it.size <= 30
+
+fn action_of(deed: Deed) -> Action {
+  match deed {
+    :start => :start(7)
+    :retire => :retire
+    :undo => :undo
+    :timeout => :timeout
+    :plant(number) => :play(:plant(Square { column: Int(number) % 17, row: Int(number) / 17 % 15 }))
+    :come | :go => :look
+  }
+}
+
+// A meadow in which computer riders take no time, and all that it has announced.
+type Model { meadow: Meadow, news: Text = "" }
+
+fn Model.announce(edit self, news: Str, now: MonotonicTime) {
+  @news += news
+  while @meadow.computer_turn() is some(turn) { @news += @meadow.ride(turn.choose(), now) }
+}
+
+test "however slow computer riders are, players are told just what instant ones would tell" (
+  steps: Steps,
+) {
+  set_time_limit(120s)
+  var now = Clock.monotonic(), told: Text = ""
+  var venue = Venue(now), model = Model { meadow: Meadow(now) }
+
+  // The model's clock stands still during a run.
+  var model_now = now
+  opening: List<Step> = [:person(:ann, :come), :person(:bob, :come), :person(:ann, :start)]
+  for guest in ["dobbin", "fox"] {
+    _ = venue.act("ann", :invite(Name(guest), :gentle), 0, now)
+    _ = model.meadow.act("ann", :invite(Name(guest), :gentle), 0, now)
+  }
+
+  for step in opening + steps {
+    match step {
+      :computer(minutes) => {
+        now = now + 1m * Int(minutes)
+        if venue.computer_turn() is some(turn) {
+          told += venue.ride(turn.choose(), now) else ""
+        } else {
+          model_now = model_now + 1m * Int(minutes)
+        }
+      }
+      :person(who, deed) => {
+        name = Name(who.name)
+        if venue.people().has(name) == (deed is :come) { continue }
+        if deed is :go {
+          if venue.people().size == 1 { continue }
+          told += venue.leave(name, now) else ""
+          model.announce(model.meadow.leave(name, model_now), model_now)
+        } else if venue.is_mid_run() {
+          expect venue.join(name) fails NotYet { .. }
+          expect venue.act(name, action_of(deed), 0, now) fails NotYet { .. }
+        } else if deed is :come {
+          told += venue.join(name)
+          model.announce(model.meadow.join(name), model_now)
+        } else {
+          reply = venue.act(name, action_of(deed), 0, now)
+          expected = model.meadow.act(name, action_of(deed), 0, model_now)
+          if expected is :to_everyone(news) { model.announce(news, model_now) }
+          expect reply is none or reply == expected
+          if reply is some(:to_everyone(news)) { told += news }
+        }
+      }
+    }
+
+    expect if venue.is_mid_run() { model.news.starts_with(told) } else { told == model.news }
+  }
+
+  while venue.computer_turn() is some(turn) { told += venue.ride(turn.choose(), now) else "" }
+  expect told == model.news and venue.people() == model.meadow.people()
+}
+
+test "a rider has a full clock after a slow run, in which a rival hung up" {
+  began = Clock.monotonic()
+  var venue = Venue(began)
+  _ = venue.join("ann")
+  _ = venue.act("ann", :invite("dobbin", :sly), 0, began)
+  for name in ["bob", "cat"] { _ = venue.join(Name(name)) }
+  _ = venue.act("ann", :start(7), 0, began)
+  expect venue.act("ann", :play(:plant(Square { column: 0, row: 0 })), 0, began) is none
+  expect venue.leave("cat", began + 1m) is none
+
+  turn = venue.computer_turn() else panic("it's dobbin's turn")
+  news = venue.ride(turn.choose(), began + 20m) else panic("the run is over")
+  expect news.starts_with("ann plants a pole at a1.\n")
+    and news.ends_with(
+      "bob to move.\ncat has left.\ncat's horse retires from the race.\nTurn 3 of 60: bob to move.\n"
+    )
+  expect venue.act("ann", :timeout, 0, began + 20m) == :to_player("bob still has 180 seconds.\n")
+}
