@@ -31,6 +31,8 @@
 17. If I move with more than two seconds to spare, I'm never timed out, however busy computer riders
     are. A call that's sent more than two seconds early is refused.
 18. Nobody's command, coming or going takes effect in the middle of a run of computer turns.
+19. If I keep reading at 1 Mbit/s, nothing that other players send gets me disconnected. News stays
+    whole and in order, and my move doesn't wait behind a flood.
 
 ## Other rules that a player would notice
 - Every swing is counterclockwise, and anyone may pull up any pole.
@@ -74,6 +76,10 @@
 - Both waits count from when the race starts, the turn passes to that rider or they take back a move.
   After computer turns, that's when the last of them is played.
   A refused command, a try, a look, or someone else's coming or going doesn't restart the clock.
+- A line that's sent behind others is read once they've been answered. So a move or a call waits for
+  its sender's own `join`, or for them to take megabytes of replies that they asked for.
+- Private replies don't count toward a meadow's limits on news, and nor do the commands of someone
+  who is alone there. A departure never waits for those limits, though the next newcomer may.
 - Commands and names ignore case. A name is 1 to 16 ASCII letters or digits, and is free again as
   soon as its player leaves. There are no passwords, so anyone who knows a meadow's name can join.
 - A connection is closed after an hour of silence, a line of over 256 bytes, 64 KB of news that it

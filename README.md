@@ -61,6 +61,14 @@ From there, `plant d17`, `plant d32` and `plant e28` reach the hills.
 | `timeout` | Retires the horse of the rider to move, once the turn has lasted 3 minutes. While two or more horses are racing, someone with no horse in the race has to wait 15 minutes |
 | `help`, `quit` | Shows the rules, or leaves |
 
+## Floods
+
+A meadow's commands may make 64 KB of news a second, and its arrivals and departures another 32 KB,
+which is about 40 turns and 250 visits. Each may get a quarter of a second ahead, and beyond that the
+next command or `join` waits, so nobody who types by hand meets either limit. A newcomer who would
+have to wait over 3 seconds is told to try again later. Together the limits are less than 1 Mbit/s,
+so nobody else can get a player who reads that fast disconnected.
+
 ## Computer riders
 
 A meadow holds five computer riders besides its people. A race has six horses at most, so they take
@@ -135,8 +143,7 @@ Of a meadow, whose players wait in one line for the next race:
   and a move with more than that to spare is played, however busy computer riders are. That margin is
   only tested.
 - A watcher can't disturb a race of two or more horses in the first 15 minutes of a turn. That's
-  proved only of what their commands do to the race itself. A watcher can still get a rider
-  disconnected, as described below.
+  proved only of what their commands do to the race itself.
 - A meadow lets a person in exactly when the name is free there and it has fewer than six people. A
   race under way never has the horse of a player who has left.
 
@@ -149,10 +156,12 @@ Of the server's state:
   their news when the run ends.
 - Joining, playing and leaving change nothing in any other meadow, and tell nobody there.
 - A meadow is kept only while it has a person.
+- No `join` goes ahead while a meadow's arrivals and departures are over their limit, and no command
+  while its commands are over theirs, unless the sender is alone. Only that or a run makes a command
+  wait, and the news of an arrival or a departure counts against it only as part of a run. Counting
+  the news is only tested.
 
-Nothing proves that a player stays connected, and a rider who is disconnected loses their horse. A
-stranger who joins and leaves thousands of times can put a rider 64 KB behind within seconds, even
-one who keeps reading. REVIEWS.md describes that bug.
+Nothing proves that a player stays connected, and a rider who is disconnected loses their horse.
 
 Nor is it proved that every command runs to its end. Arithmetic and indexes that aren't proved safe
 are checked at run time, where a failure would end one connection and cancel its command.
@@ -179,6 +188,8 @@ are checked at run time, where a failure would end one connection and cancel its
 - That busy computer riders hold up no other meadow, and no timeout. test/busy.stet has 300 meadows of
   five sly riders. slow/busy.stet has 1,000, and slow/timeout.stet waits out a real turn among them.
   The gate doesn't run those two, and each says how to.
+- That no flood gets a player who reads at 1 Mbit/s disconnected. Generated floods check that with no
+  network to hold her news, and test/flood.stet floods the built server.
 - That the server gives a meadow the real time and keeps its changes, and the news of a newcomer.
 - Sending the queued news, freeing a seat when its connection ends, the limits on a connection, and
   players who act at once or stop reading. test/run.stet runs the built server with 300 players,
@@ -190,5 +201,5 @@ Turning newcomers away from a full server is neither proved nor tested.
 
 The rules are in src/geometry.stet, field.stet, swing.stet and race.stet, and computer.stet chooses
 a computer rider's move. picture.stet and commentary.stet show a race. command.stet reads a player's
-line, meadow.stet carries it out, and venue.stet decides when. state.stet holds the meadows and each
+line, meadow.stet carries it out, and venue.stet decides when, with the help of pace.stet. state.stet holds the meadows and each
 player's news, talk.stet serves a connection, and runs.stet plays the computer turns.

@@ -612,6 +612,37 @@ test "a player who falls too far behind gets unbroken news, and then a goodbye" 
   })
 }
 
+// Sends the text, and reads until what has come back ends with `last`.
+fn send_until(connection: Str, text: Str, last: Str) -> Text {
+  scenarios
+    .write_bytes_until(connection, text, 1m, reply => reply.bytes().ends_with(last))
+    .bytes()
+    .utf8_lossy()
+}
+
+test "a flood of commands is slowed, loses no news, and lets others have their say" with scenarios {
+  with_server(() => {
+    gather(["ann", "cy"])
+    last = "cy invites z. Players: ann, cy, z (gentle).\n"
+    began = checkpoint().at
+    (cy_heard, ann_heard) = tasks.all(
+      () => send_until("cy", "invite x\ndismiss x\n".repeat(1500) + "invite z\n", last),
+      () => {
+        wait(500ms)
+        send_until("ann", "look\n", last)
+      },
+    )
+    (before, rest) = ann_heard.cut_text("No race is under way. Type start to begin one.\n")
+    after = rest else panic("ann's look wasn't answered")
+    expect "{before}{after}" == cy_heard and cy_heard.count("cy dismisses x.") == 1500
+    expect before.size < 50 << 10
+
+    // 16 KB goes at once, and the rest at 64 KB a second.
+    due_ms = (cy_heard.size - (16 << 10)) * 1000 / (64 << 10)
+    expect due_ms - 10 <= checkpoint().at - began <= due_ms + 300
+  })
+}
+
 const name_taken = "Someone in that meadow has that name. Choose another.\n"
 
 test "everyone hears who is invited and dismissed, and every list shows styles" with scenarios {

@@ -94,6 +94,7 @@ const race_under_way = "A race is under way.\n"
 pub table JoinRefusal | advice: Str {
   name_taken          | "Someone in that meadow has that name. Choose another."
   full                | "That meadow is full. Type join NAME MEADOW to open another."
+  crowded             | "Too many people are trying to join that meadow. Try again later."
 }
 
 // Returns the news for everyone in the meadow.

@@ -62,10 +62,16 @@ pub fn State.join(edit self, edit tx: Tx, seat: Seat) {
   claim if succeeds { not (old @outboxes).has(seat) and @outboxes.has(seat) }
   claim @is_same_outside(old self, seat.meadow)
 
-  news = @venues.get_or_insert(seat.meadow, Venue(Clock.monotonic())).join(seat.name)
+  now = Clock.monotonic()
+  news = @venues.get_or_insert(seat.meadow, Venue(now)).join(seat.name, now)
   @outboxes.put(seat, Outbox {})
   @tell_everyone(edit tx, seat.meadow, news)
   @tell(edit tx, seat, @venues.at(seat.meadow).welcome())
+}
+
+// For a newcomer whose `join` has just come too soon, so the meadow is there.
+pub fn State.line_up(edit self, meadow: Name, delay: Duration) -> Duration {
+  @venues.at_to_edit(meadow).line_up(delay, Clock.monotonic())
 }
 
 pub fn State.act(edit self, edit tx: Tx, seat: Seat, action: Action) {
@@ -113,12 +119,21 @@ pub fn State.leave(edit self, edit tx: Tx, seat: Seat) {
   @outboxes.remove(seat)
 
   // The meadow goes first, so that its computer riders don't finish a race that nobody will see.
-  if @venues.at(seat.meadow).people().all(name => name == seat.name) {
+  people = @venues.at(seat.meadow).people()
+  if people.all(name => name == seat.name) {
     @venues.remove(seat.meadow)
     return end_run(edit @runs, edit tx, seat.meadow)
   }
 
-  match @venues.at_to_edit(seat.meadow).leave(seat.name, Clock.monotonic()) {
+  ready = @venues.at_to_edit(seat.meadow).leave(seat.name, Clock.monotonic())
+  prove @venues.get(seat.meadow) is some(venue)
+    and venue.is_mid_run() == (ready is none)
+    and every name in people { name == seat.name or venue.has_person(name) }
+  prove every other: Text {
+    other == seat.meadow or identical(@venues.get(other), (old @venues).get(other))
+  }
+
+  match ready {
     some(news) => @tell_everyone(edit tx, seat.meadow, news)
     none => begin_run(edit @runs, edit tx, seat.meadow)
   }

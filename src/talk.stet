@@ -4,7 +4,7 @@ import shared_state
 import tasks
 import server/config
 import server/listener
-import ./command { Command, Seat }
+import ./command { Command, Name, Seat }
 import ./computer
 import ./meadow { JoinRefusal }
 import ./state { Shared }
@@ -72,18 +72,31 @@ fn admit(edit connection: listener.Connection) -> Player? {
 
 fn join(edit connection: listener.Connection, seat: Seat) {
   loop {
-    shared_state.change(Shared, (all, tx) => all.join(edit tx, seat)) catch NotYet(_) {
-      connection.mark_idle()
-      connection.flush()
-      _ = connection.wait_for(
-        state.run_end_signal(seat.meadow),
-        forever,
-        () => shared_state.read(Shared, all => not all.is_mid_run(seat.meadow)),
-      )
+    shared_state.change(Shared, (all, tx) => all.join(edit tx, seat)) catch NotYet(reason) {
+      wait_to_join(edit connection, seat.meadow, reason)
       continue
     }
 
     return
+  }
+}
+
+fn wait_to_join(edit connection: listener.Connection, meadow: Name, reason: NotYet) {
+  connection.mark_idle()
+  match reason {
+    :mid_run => {
+      connection.flush()
+      _ = connection.wait_for(
+        state.run_end_signal(meadow),
+        forever,
+        () => not shared_state.read(Shared, all => all.is_mid_run(meadow)),
+      )
+    }
+    :too_soon(delay) => {
+      wait = shared_state.change(Shared, (all, _) => all.line_up(meadow, delay))
+      connection.flush()
+      if tasks.sleep(wait) is not :woke { fail listener.EndReason.draining }
+    }
   }
 }
 
@@ -98,7 +111,7 @@ fn serve_player(edit connection: listener.Connection, seat: Seat) {
 
     // Even `help` and `quit` are answered after the news of a run, which comes when it ends.
     if is_mid_run {
-      wait_for_news(edit connection, seat)
+      wait_for_news(edit connection, seat, forever)
       continue
     }
 
@@ -113,8 +126,9 @@ fn serve_player(edit connection: listener.Connection, seat: Seat) {
       :act(action) => shared_state.change(
         Shared,
         (all, tx) => all.act(edit tx, seat, action),
-      ) catch NotYet(_) {
+      ) catch NotYet(reason) {
         next_line = line
+        if reason is :too_soon(delay) { wait_for_news(edit connection, seat, delay) }
       }
       :help => connection.send(command.help)
       :quit => return connection.send(farewell)
@@ -124,9 +138,9 @@ fn serve_player(edit connection: listener.Connection, seat: Seat) {
 
 fn has_news(seat: Seat) -> Bool { shared_state.read(Shared, all => all.has_output(seat)) }
 
-fn wait_for_news(edit connection: listener.Connection, seat: Seat) {
+fn wait_for_news(edit connection: listener.Connection, seat: Seat, limit: Duration) {
   connection.flush()
-  _ = connection.wait_for(state.output_signal(seat), forever, () => has_news(seat))
+  _ = connection.wait_for(state.output_signal(seat), limit, () => has_news(seat))
 }
 
 // Returns the line's command. People make typos, so a bad line gets advice and the connection stays

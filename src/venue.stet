@@ -1,29 +1,55 @@
 // A meadow as the server runs it. Computer turns take time, and are played between the commands of
 // other meadows. A venue makes a run of them seem instant: nothing else happens until it has ended,
-// and then all of its news goes out together.
+// and then all of its news goes out together. It also makes a flood of news wait.
 import ./command { Action, Name }
 import ./computer { Choice, Turn }
 import ./field { FieldNumber }
-import ./meadow { Meadow, Reply }
+import ./meadow { JoinRefusal, Meadow, Reply }
+import ./pace { Pace }
+
+// Together these come to 96 KB a second, where a player who reads at 1 Mbit/s takes 122. At worst
+// she is behind by their head starts, which are 24 KB, and a move with the rest of a race of
+// computer turns, which is under 32 KB. That fits in an outbox.
+const command_rate = 64 << 10
+const visit_rate = 32 << 10
+
+// Newcomers who have to wait try again one by one, or thousands of them could swamp the server.
+const retry_gap = 5ms  // about what the news of one visit takes
+const max_join_wait = 3s
 
 pub type Venue {
   meadow: Meadow,
   held_news: Text = "",      // of the run that's under way, and of whatever led to it
   leavers: List<Name> = [],  // those whose connections have ended during that run
+  is_own_run: Bool = false,  // It was begun by a command of the only person here.
+
+  // Coming and going has a pace of its own, so that it never holds up a move.
+  commands: Pace,
+  visits: Pace,
+  next_retry: MonotonicTime,  // the earliest that hasn't been given to a newcomer
 }
   // No news is kept back, and no seat kept taken, once a run has ended.
   claim @meadow.is_mid_run() or (@held_news.is_empty() and @leavers.is_empty())
 
-// Nothing has changed, and the caller should ask again once the run has ended.
-pub data NotYet {}
+// Nothing has changed, and the caller should ask again once the run has ended or the time has
+// passed.
+pub type NotYet = mid_run | too_soon(Duration)
 
-pub fn Venue.new(now: MonotonicTime) -> Venue { Venue { meadow: Meadow(now) } }
+pub fn Venue.new(now: MonotonicTime) -> Venue {
+  Venue {
+    meadow: Meadow(now),
+    commands: Pace(command_rate, now),
+    visits: Pace(visit_rate, now),
+    next_retry: now,
+  }
+}
 
 pub fn Venue.is_mid_run(self) -> Bool { @meadow.is_mid_run() }
 
 pub fn Venue.computer_turn(self) -> Turn? { @meadow.computer_turn() }
 
 pub spec fn Venue.has_person(self, name: Name) -> Bool {
+  opaque
   @meadow.has_person(name) and not @leavers.has(name)
 }
 
@@ -38,11 +64,28 @@ pub fn Venue.people(self) -> List<Name> {
 }
 
 // Returns the news for everyone in the meadow.
-pub fn Venue.join(edit self, name: Name) -> Text {
-  claim not @is_mid_run() or (fails and identical(self, old self))
+pub fn Venue.join(edit self, name: Name, now: MonotonicTime) -> Text {
+  claim if (old self).is_mid_run() or (old @visits).delay(now) is not none {
+    fails and identical(self, old self)
+  }
 
-  if @is_mid_run() { fail NotYet {} }
-  @meadow.join(name)
+  claim @commands == old @commands
+
+  if @is_mid_run() { fail NotYet.mid_run }
+  if @visits.delay(now) is some(delay) { fail NotYet.too_soon(delay) }
+  news = @meadow.join(name)
+  @visits.count(news, now)
+  news
+}
+
+// Returns how long a newcomer who came too soon should wait, behind those who are waiting already.
+pub fn Venue.line_up(edit self, delay: Duration, now: MonotonicTime) -> Duration {
+  claim identical(self, Venue { ..old self, next_retry: @next_retry })
+
+  wait = max(delay, @next_retry - now)
+  if wait > max_join_wait { fail JoinRefusal.crowded }
+  @next_retry = now + wait + retry_gap
+  wait
 }
 
 pub fn Venue.welcome(self) -> Text { @meadow.welcome() }
@@ -55,7 +98,10 @@ pub fn Venue.act(
   fresh_field: FieldNumber,
   now: MonotonicTime,
 ) -> Reply? {
-  claim fails == (old self).is_mid_run()
+  // A command waits only for a run, or for the news of other commands if anyone else is here.
+  claim fails
+    == ((old self).is_mid_run()
+      or ((old self).people().size > 1 and (old @commands).delay(now) is not none))
   claim if fails { identical(self, old self) }
   claim every anyone: Name { @has_person(anyone) == (old self).has_person(anyone) }
 
@@ -70,22 +116,33 @@ pub fn Venue.act(
       and reply == (result else :to_everyone(@held_news))
   }
 
-  if @is_mid_run() { fail NotYet {} }
+  if @is_mid_run() { fail NotYet.mid_run }
+
+  // Someone who is alone can flood only themselves.
+  is_alone = @people().size <= 1
+  if not is_alone and @commands.delay(now) is some(delay) { fail NotYet.too_soon(delay) }
+
   reply = @meadow.act(name, action, fresh_field, now)
-  if reply is :to_everyone(news) and @meadow.is_mid_run() {
+  :to_everyone(news) = reply else return reply
+  if @meadow.is_mid_run() {
     @held_news = news
+    @is_own_run = is_alone
     return none
   }
 
+  if not is_alone { @commands.count(news, now) }
   reply
 }
 
-// Returns the news for those who remain, or none if there's a run to finish first.
+// Returns the news for those who remain, or none if there's a run to finish first. A departure
+// can't wait for its pace, but the next arrival does.
 pub fn Venue.leave(edit self, name: Name, now: MonotonicTime) -> Text? {
   claim (result is none) == @is_mid_run()
   claim every anyone: Name {
     @has_person(anyone) == (anyone != name and (old self).has_person(anyone))
   }
+
+  claim @commands == old @commands
 
   // A departure waits for the end of a run. At any other time it takes effect at once.
   claim if (old self).is_mid_run() {
@@ -100,9 +157,14 @@ pub fn Venue.leave(edit self, name: Name, now: MonotonicTime) -> Text? {
   }
 
   news = @meadow.leave(name, now)
-  if not @meadow.is_mid_run() { return news }
-  @held_news = news
-  none
+  if @meadow.is_mid_run() {
+    @held_news = news
+    @is_own_run = false
+    return none
+  }
+
+  @visits.count(news, now)
+  news
 }
 
 // Plays one computer turn. Returns the news of the whole run, or none if it goes on.
@@ -120,7 +182,11 @@ pub fn Venue.ride(edit self, choice: Choice, now: MonotonicTime) -> Text? {
 
   // Each leaver's going may begin another run.
   while not @meadow.is_mid_run() {
-    if @leavers.is_empty() { return replace(edit @held_news, "") }
+    if @leavers.is_empty() {
+      if not @is_own_run { @commands.count(@held_news, now) }
+      return replace(edit @held_news, "")
+    }
+
     @held_news += @meadow.leave(@leavers.remove(0), now)
   }
 

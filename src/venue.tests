@@ -52,6 +52,9 @@ test "however slow computer riders are, players are told just what instant ones 
         }
       }
       :person(who, deed) => {
+        // People take a second over each deed, so they never have to wait for the pace.
+        now = now + 1s
+        model_now = model_now + if venue.is_mid_run() { 0s } else { 1s }
         name = Name(who.name)
         if venue.people().has(name) == (deed is :come) { continue }
         if deed is :go {
@@ -59,10 +62,10 @@ test "however slow computer riders are, players are told just what instant ones 
           told += venue.leave(name, now) else ""
           model.announce(model.meadow.leave(name, model_now), model_now)
         } else if venue.is_mid_run() {
-          expect venue.join(name) fails NotYet { .. }
-          expect venue.act(name, action_of(deed), 0, now) fails NotYet { .. }
+          expect venue.join(name, now) fails NotYet.mid_run
+          expect venue.act(name, action_of(deed), 0, now) fails NotYet.mid_run
         } else if deed is :come {
-          told += venue.join(name)
+          told += venue.join(name, now)
           model.announce(model.meadow.join(name), model_now)
         } else {
           reply = venue.act(name, action_of(deed), 0, now)
@@ -84,9 +87,9 @@ test "however slow computer riders are, players are told just what instant ones 
 test "a rider has a full clock after a slow run, in which a rival hung up" {
   began = Clock.monotonic()
   var venue = Venue(began)
-  _ = venue.join("ann")
+  _ = venue.join("ann", began)
   _ = venue.act("ann", :invite("dobbin", :sly), 0, began)
-  for name in ["bob", "cat"] { _ = venue.join(Name(name)) }
+  for name in ["bob", "cat"] { _ = venue.join(Name(name), began) }
   _ = venue.act("ann", :start(7), 0, began)
   expect venue.act("ann", :play(:plant(Square { column: 0, row: 0 })), 0, began) is none
   expect venue.leave("cat", began + 1m) is none
@@ -98,4 +101,43 @@ test "a rider has a full clock after a slow run, in which a rival hung up" {
       "bob to move.\ncat has left.\ncat's horse retires from the race.\nTurn 3 of 60: bob to move.\n"
     )
   expect venue.act("ann", :timeout, 0, began + 20m) == :to_player("bob still has 180 seconds.\n")
+}
+
+// Has strangers come and go until one has to wait.
+fn Venue.flood_with_visits(edit self, now: MonotonicTime) -> Duration {
+  loop {
+    _ = @join("stranger", now) catch NotYet.too_soon(delay) { return delay }
+    _ = @leave("stranger", now)
+  }
+}
+
+test "a flood of visits holds up no move, and its newcomers line up until there are too many" {
+  now = Clock.monotonic()
+  var venue = Venue(now)
+  for name in ["ann", "bob"] { _ = venue.join(Name(name), now) }
+  _ = venue.act("ann", :start(7), 0, now)
+  delay = venue.flood_with_visits(now)
+  expect 0s < delay < 5ms
+  expect venue.act("ann", :play(:plant(Square { column: 0, row: 0 })), 0, now)
+    is some(:to_everyone(_))
+
+  for place in 0..600 { expect venue.line_up(delay, now) == delay + 5ms * place }
+  expect venue.line_up(delay, now) fails JoinRefusal.crowded
+  expect venue.join("cy", now + delay).starts_with("cy has joined.")
+}
+
+test "someone who is alone never waits, and leaves no wait behind for a newcomer" {
+  now = Clock.monotonic()
+  var venue = Venue(now)
+  _ = venue.join("ann", now)
+  _ = venue.act("ann", :invite("dobbin", :steady), 0, now)
+  for _ in 0..20 {
+    for action in [Action.start(7), :retire] {
+      _ = venue.act("ann", action, 0, now)
+      while venue.computer_turn() is some(turn) { _ = venue.ride(turn.choose(), now) }
+    }
+  }
+
+  _ = venue.join("bob", now)
+  expect venue.act("bob", :dismiss("dobbin"), 0, now) is some(:to_everyone(_))
 }
