@@ -863,6 +863,52 @@ test "a newcomer gets in between the runs of someone who keeps starting them" wi
   })
 }
 
+const steady_five = ["s1 steady", "s2 steady", "s3 steady", "s4 steady", "s5 steady"]
+
+// The plants of s1, s2 and so on, on these squares.
+fn steady_plants(squares: [Str]) -> List<Text> {
+  List.filled_by(squares.size, index => "s{index + 1} plants a pole at {squares[index]}.")
+}
+
+test "computer riders don't end a race until its last person has moved or gone out" with scenarios {
+  with_server(() => {
+    _ = race_against(steady_five, 7) + send("ann", "retire\n")
+    opening = send("ann", "start 1\n")
+    expect moves_in(opening) == steady_plants(["a16", "a20", "a15", "a14", "a10"])
+    expect opening.ends_with("Turn 6 of 60: ann to move.\n")
+    expect send("ann", "look\n").contains("@2 s2 is on b33.\n")
+
+    (line, turns) = each(("plant o1\n", 8), ("retire\n", 7))
+    news = send("ann", line)
+    expect moves_in(news).filter(move => move.starts_with("s")) == steady_plants(["b21", "a33"])
+    expect news.ends_with(
+      "A dead heat after {turns} turns! s2 and s3 reach the hills together.\n"
+        + "Type start for a new race.\n"
+    )
+  })
+}
+
+test "one person's move doesn't let computer riders end the race before another's" with scenarios {
+  with_server(() => {
+    gather(["ann"])
+    for guest in steady_five[..4] { _ = send("ann", "invite {guest}\n") }
+    gather(["bob"])
+    news = send("ann", "start 1\nplant a16\n")
+    expect moves_in(news)[1..] == steady_plants(["a20", "a15", "a14", "a10"])
+    expect news.ends_with("Turn 6 of 60: bob to move.\n")
+  })
+}
+
+test "once every person has moved, a computer rider takes a win at once" with scenarios {
+  with_server(() => {
+    _ = race_against(steady_five, 1)
+    news = send("ann", "plant a16\n")
+    expect moves_in(news)[1..] == steady_plants(["a21"])
+    expect news.contains("\ns1's horse reaches the hills after 2 turns. s1 wins!\n")
+    expect send("ann", "undo\n") == no_move
+  })
+}
+
 const no_move = "You have no move to take back.\n"
 const undo_used = "You have already taken back a move in this race.\n"
 
