@@ -36,6 +36,13 @@ pub spec fn is_best(race: Race, style: Style, chosen: Move) -> Bool {
   }
 }
 
+// The rider considers some move that would leave the race going on.
+pub spec fn can_go_on(race: Race, style: Style) -> Bool {
+  any move: Move {
+    is_considered(race, style, move) and not race.position_after(move).is_over()
+  }
+}
+
 spec fn is_considered(race: Race, style: Style, move: Move) -> Bool {
   not race.is_over()
     and race.allows(move)

@@ -31,6 +31,7 @@ pub type Meadow {
   // The race just before a person's latest move, until that's taken back or a rider goes out.
   moved_from: Race? = none,
   undo_users: List<Name> = [],  // those here who have used their undo in the latest race
+  movers: List<Name> = [],  // the person who made each of its moves, even one that was taken back
 }
   claim @players.count(player => player.is_person()) <= max_people
   claim @players.count(player => not player.is_person()) <= max_computers
@@ -140,6 +141,7 @@ pub fn Meadow.leave(edit self, name: Name, now: MonotonicTime) -> Text {
   }
 
   claim @undo_users == (old @undo_users).filter(user => user != name)
+  claim @movers == old @movers
 
   var news: Text = "{name} has left.\n"
   if @race is some(race) and not race.is_over() and race.has_rider(name) {
@@ -248,6 +250,13 @@ pub fn Meadow.act(
     :undo if is_accepted => old @undo_users + [name]
     :start(_) if is_accepted => []
     else => old @undo_users
+  }
+
+  // Only a move of their own, in this race, counts as a person's having moved.
+  claim @movers == match action {
+    :play(_) if is_accepted => old @movers + [name]
+    :start(_) if is_accepted => []
+    else => old @movers
   }
 
   // Short of a new race, nothing changes a result, or gives a horse to someone who has none.
@@ -372,6 +381,7 @@ fn Meadow.start(edit self, name: Name, number: FieldNumber, now: MonotonicTime) 
   @turn_began = now
   @moved_from = none
   @undo_users.clear()
+  @movers.clear()
 
   // Moving first is an advantage, so it goes to each rider in turn.
   place =
@@ -388,6 +398,7 @@ fn Meadow.play(edit self, name: Name, move: Move, now: MonotonicTime) -> Text fa
   before = copy race
   strides = race.play(name, move)
   @moved_from = before
+  @movers.push(name)
   @turn_began = now
   turn_news(name, move, race, strides)
 }
@@ -484,6 +495,13 @@ fn computer_to_move(race: Race, players: [Player]) -> (Name, Style)? {
   (player.name, try player.style)
 }
 
+// Some person who is still racing has yet to make a move.
+spec fn Meadow.owes_a_first_move(self) -> Bool {
+  @race is some(race) and any name: Name {
+    @has_person(name) and race.has_rider(name) and not @movers.has(name)
+  }
+}
+
 // What the computer rider that's to move has to think about.
 pub fn Meadow.computer_turn(self) -> Turn? {
   claim (result is not none) == @is_mid_run()
@@ -509,6 +527,12 @@ pub fn Meadow.ride(edit self, choice: Choice, now: MonotonicTime) -> Text {
     and identical(race, choice.turn.race.position_after(choice.move))
     and race.turn_number == choice.turn.race.turn_number + 1
     and every anyone: Text { race.has_rider(anyone) == choice.turn.race.has_rider(anyone) }
+
+  // No computer rider ends a race before my first move, if it considers any move that wouldn't.
+  claim if (old self).owes_a_first_move()
+      and computer.can_go_on(choice.turn.race, choice.turn.style) {
+    @is_racing()
+  }
 
   // However long computer riders took, the next rider has a full clock. An undo still goes back to
   // the latest move that a person made.
