@@ -33,6 +33,7 @@
 18. Nobody's command, coming or going takes effect in the middle of a run of computer turns.
 19. If I keep reading at 1 Mbit/s, nothing that other players send gets me disconnected. News stays
     whole and in order, and my move doesn't wait behind a flood.
+20. No computer rider ends a race before my first move, if it considers any move that wouldn't.
 
 ## Other rules that a player would notice
 - Every swing is counterclockwise, and anyone may pull up any pole.

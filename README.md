@@ -85,10 +85,12 @@ meanwhile. Joining and playing in any other meadow is answered within a second, 
 A computer rider judges each move by the position straight after that turn's swings. Each of these
 tests settles only the ties left by those above it, so the same moves always give the same race:
 
-1. Winning alone is best, then sharing a win, then the race going on, and last any other ending.
-2. For a sly rider with a rival still racing, the greatest lead in columns over the best of them.
-3. Its own horse in the highest column.
-4. A pull before a plant, the oldest pole, and the first square in the order a1, a2, ... a36, b1.
+1. While any person who is still racing has yet to make a move in this race, a move that leaves the
+   race going on. A person's own move can end the race at any time.
+2. Winning alone is best, then sharing a win, then the race going on, and last any other ending.
+3. For a sly rider with a rival still racing, the greatest lead in columns over the best of them.
+4. Its own horse in the highest column.
+5. A pull before a plant, the oldest pole, and the first square in the order a1, a2, ... a36, b1.
 
 NOTES.md has the finer rules.
 
@@ -114,7 +116,9 @@ Of a race:
 Of a computer rider:
 
 - It always has a legal move, and the one that it plays is the best of those that its style
-  considers, by the four tests above. That turn follows the same rules as a person's.
+  considers, by the five tests above. That turn follows the same rules as a person's.
+- It never ends a race in which a person who is still racing has yet to move, if it considers any move
+  that wouldn't.
 - Its turn is never forgotten: the server's list of runs has exactly the meadows where one is to move.
   Each of its turns brings nightfall nearer, so a run of them ends.
 - No command, arrival or departure takes effect in the middle of a run, and no connection's task ever

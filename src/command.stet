@@ -65,7 +65,8 @@ pub const help = """
 
   Between races, anyone may invite up to five computer riders. They ride in the
   places that people leave of a race's six, move at once, and look one turn ahead.
-  Each takes a win if it sees one, and otherwise follows its style:
+  They try not to end a race until every person in it has made a move. Apart from
+  that, each takes a win if it sees one, and otherwise follows its style:
     gentle  gets as far east as it can with a pole near its horse (the default)
     steady  gets as far east as it can with any pole
     sly     gets as far ahead of its rivals as it can with any pole

@@ -6,15 +6,16 @@ import ./race { Horse, Move, Race, has_a_move }
 pub type Style = gentle | steady | sly
 
 // All that a computer rider's choice depends on, so that it can think away from its meadow.
-pub data Turn { race: Race, style: Style } where not race.is_over()
+// `must_go_on` is set while a person who is still racing has yet to make a move.
+pub data Turn { race: Race, style: Style, must_go_on: Bool } where not race.is_over()
 
 pub type Choice { pub readonly turn: Turn, pub readonly move: Move }
-  claim is_best(@turn.race, @turn.style, @move)
+  claim is_best(@turn.race, @turn.style, @turn.must_go_on, @move)
 
 pub fn Turn.choose(self) -> Choice {
   claim identical(result.turn, self)
 
-  Choice { turn: self, move: choose_move(@race, @style) }
+  Choice { turn: self, move: choose_move(@race, @style, @must_go_on) }
 }
 
 // A gentle rider keeps within this many rows and columns of its horse, if it can.
@@ -24,15 +25,15 @@ const gentle_reach = 2
 type Outcome = lost | racing | shared_win | sole_win
 
 // Merits are compared field by field, so each test settles only the ties left by those before it.
-data Merit { outcome: Int, lead: Int, column: Int }
+data Merit { spares_race: Bool, outcome: Int, lead: Int, column: Int }
 
 Merit is Ordered
 
 // Up to `choose_move`, this is what players are promised, in terms that share nothing with the
 // search.
-pub spec fn is_best(race: Race, style: Style, chosen: Move) -> Bool {
+pub spec fn is_best(race: Race, style: Style, must_go_on: Bool, chosen: Move) -> Bool {
   is_considered(race, style, chosen) and every other: Move {
-    if is_considered(race, style, other) { is_as_good(race, style, chosen, other) }
+    if is_considered(race, style, other) { is_as_good(race, style, must_go_on, chosen, other) }
   }
 }
 
@@ -60,12 +61,13 @@ spec fn is_within_two(move: Move, horse: Square) -> Bool {
   }
 }
 
-// The four tests, in order.
-spec fn is_as_good(race: Race, style: Style, a: Move, b: Move) -> Bool {
+// The five tests, in order.
+spec fn is_as_good(race: Race, style: Style, must_go_on: Bool, a: Move, b: Move) -> Bool {
   if race.is_over() or not race.allows(a) or not race.allows(b) { return false }
   me = race.next
   after_a = race.position_after(a)
   after_b = race.position_after(b)
+  if must_go_on and after_a.is_over() != after_b.is_over() { return after_b.is_over() }
   if rank(after_a, me) != rank(after_b, me) { return rank(after_a, me) > rank(after_b, me) }
   if style == :sly and race.horses.size >= 2 and lead_of(after_a, me) != lead_of(after_b, me) {
     return lead_of(after_a, me) > lead_of(after_b, me)
@@ -112,12 +114,13 @@ spec fn is_in_order(poles: [Square], moves: [Move]) -> Bool {
 }
 
 // The best move for the rider whose turn it is. Of equally good moves, that's the first listed.
-pub fn choose_move(race: Race, style: Style) -> Move {
+pub fn choose_move(race: Race, style: Style, must_go_on: Bool = false) -> Move {
   proved require not race.is_over()
   claim never panics
-  claim is_best(race, style, result)
+  claim is_best(race, style, must_go_on, result)
 
-  moves_considered(race, style).max_by(move => merit(race.position_after(move), race.next, style))
+  moves_considered(race, style)
+      .max_by(move => merit(race.position_after(move), race.next, style, must_go_on))
     else panic("there's always a pole to pull up or a free square on the start line")
 }
 
@@ -163,13 +166,15 @@ fn is_near(move: Move, horse: Square) -> Bool {
 }
 
 // How good a position is for the horse at index `me`.
-fn merit(race: Race, me: Size, style: Style) -> Merit {
+fn merit(race: Race, me: Size, style: Style, must_go_on: Bool) -> Merit {
   proved require me < race.horses.size
+  claim result.spares_race == (must_go_on and not race.is_over())
   claim result.outcome == rank(race, me) and result.column == column_of(race, me)
   claim result.lead == if style == :sly and race.horses.size >= 2 { lead_of(race, me) } else { 0 }
 
   horse = race.horses[me]
   Merit {
+    spares_race: must_go_on and not race.is_over(),
     outcome: Int(outcome(race, horse)),
     lead: if style == :sly { lead(race, me) } else { 0 },
     column: horse.square.column,

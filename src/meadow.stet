@@ -511,9 +511,12 @@ pub fn Meadow.computer_turn(self) -> Turn? {
     }
   }
 
+  claim if result is some(turn) { turn.must_go_on == @owes_a_first_move() }
+
   race = try @race
   (_, style) = try computer_to_move(race, @players)
-  Turn { race, style }
+  must_go_on = @people().any(name => race.has_rider(name) and not @movers.has(name))
+  Turn { race, style, must_go_on }
 }
 
 // Plays one computer turn, and returns the news. Only the last turn of a run is reported in full,

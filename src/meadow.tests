@@ -261,6 +261,19 @@ test "a computer rider is a rival for a watcher's wait, and its move leaves a fu
   }
 }
 
+test "five steady riders leave the last rider a turn, on any field" (number: FieldNumber) {
+  set_time_limit(120s)
+  now = Clock.monotonic()
+  var meadow = meadow_of([], now)
+  for index in 0..5 {
+    _ = meadow.act("ann", :invite(Name("s{index}"), :steady), 0, now)
+  }
+
+  _ = meadow.join("ann")
+  _ = meadow.act("ann", :start(number), 0, now)
+  expect meadow.finish_run(now).ends_with("Turn 6 of 60: ann to move.\n")
+}
+
 type Guests = List<Style> where it.size <= 5
 type FewSteps = List<Step> where it.size <= 12
 

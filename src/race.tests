@@ -178,8 +178,9 @@ test "a horse in the corner by the hills can swing away" {
   expect Race { ..race_from(["a33"]), land: field.generate(4) }.can_swing_away()
 }
 
-fn Race.after_choice(self, style: Style) -> Race {
-  (after, _) = @after_move(@rider_to_move() else panic("it's over"), choose_move(self, style))
+fn Race.after_choice(self, style: Style, must_go_on: Bool = false) -> Race {
+  move = choose_move(self, style, must_go_on)
+  (after, _) = @after_move(@rider_to_move() else panic("it's over"), move)
   after
 }
 
@@ -189,6 +190,21 @@ test "a computer rider wins alone if it can, and shares a win if it can't" {
   style = each(Style.all)
   expect race_from(["h32", "g32"]).after_choice(style).winning_riders() == ["ann"]
   expect race_from(["h32", "h32"]).after_choice(style).winning_riders() == ["ann", "bob"]
+}
+
+test "a computer rider passes up a win while the race must go on" {
+  race = race_from(each(["h32", "g32"], ["h32", "h32"]))
+  expect not race.after_choice(each(Style.all), must_go_on: true).is_over()
+}
+
+test "if every move that it considers ends the race, a computer rider chooses as ever" {
+  style = each(Style.all)
+  race = Race { ..race_from(["h32", "g32"]), turn_number: 60 }
+  expect choose_move(race, style, must_go_on: true) == choose_move(race, style)
+
+  // No pole near ann's horse is near enough to keep bob's out of the hills.
+  lost = Race { ..race_from(["h12", "h33"]), poles: [at("f33")] }
+  expect lost.after_choice(:gentle, must_go_on: true).winning_riders() == ["bob"]
 }
 
 test "a computer rider gives up its stride to stop a rival from winning, if it sees how" {
