@@ -1,9 +1,7 @@
 # Notes
 
 ## Open questions
-- Should `undo` take back a move that ended the race, or that a computer rider answered by winning?
-  The ticket for `undo` makes no exception for these, but rules 6 and 9 say that a result is final.
-  The rules are kept, so an `undo` is refused once the race is over, even if a slip lost it.
+None.
 
 ## Rules that must always hold
 1. My horse swings around the pole nearest to where it stood, and the older pole wins a tie.
