@@ -70,6 +70,10 @@ pub fn Venue.join(edit self, name: Name, now: MonotonicTime) -> Text {
   }
 
   claim @commands == old @commands
+  claim if succeeds { not (old self).has_person(name) and not @is_mid_run() }
+  claim every anyone: Name {
+    @has_person(anyone) == ((old self).has_person(anyone) or (succeeds and anyone == name))
+  }
 
   if @is_mid_run() { fail NotYet.mid_run }
   if @visits.delay(now) is some(delay) { fail NotYet.too_soon(delay) }
