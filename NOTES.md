@@ -73,8 +73,8 @@ None.
   a timeout after 3 minutes, and so may a watcher once just one horse is left. A call that's too early
   is answered privately, with the seconds that this caller still has to wait.
 - Both waits count from when the race starts, the turn passes to that rider or they take back a move.
-  After computer turns, that's when the last of them is played.
-  A refused command, a try, a look, or someone else's coming or going doesn't restart the clock.
+  After computer turns, that's when the last of them is played. A refused command, a try, a look, or
+  someone else's coming or going doesn't restart the clock.
 - A line that's sent behind others is read once they've been answered. So a move or a call waits for
   its sender's own `join`, or for them to take megabytes of replies that they asked for.
 - Private replies don't count toward a meadow's limits on news, and nor do the commands of someone

@@ -67,7 +67,7 @@ A meadow's commands may make 64 KB of news a second, and its arrivals and depart
 which is about 40 turns and 250 visits. Each may get a quarter of a second ahead, and beyond that the
 next command or `join` waits, so nobody who types by hand meets either limit. A newcomer who would
 have to wait over 3 seconds is told to try again later. Together the limits are less than 1 Mbit/s,
-so nobody else can get a player who reads that fast disconnected.
+so nothing that others send disconnects a player who reads that fast.
 
 ## Computer riders
 
@@ -86,7 +86,7 @@ A computer rider judges each move by the position straight after that turn's swi
 tests settles only the ties left by those above it, so the same moves always give the same race:
 
 1. While any person who is still racing has yet to make a move in this race, a move that leaves the
-   race going on. A person's own move can end the race at any time.
+   race going on is better than one that ends it. A person's own move can end it at any time.
 2. Winning alone is best, then sharing a win, then the race going on, and last any other ending.
 3. For a sly rider with a rival still racing, the greatest lead in columns over the best of them.
 4. Its own horse in the highest column.
@@ -148,8 +148,9 @@ Of a meadow, whose players wait in one line for the next race:
   only tested.
 - A watcher can't disturb a race of two or more horses in the first 15 minutes of a turn. That's
   proved only of what their commands do to the race itself.
-- A meadow lets a person in exactly when the name is free there and it has fewer than six people. A
-  race under way never has the horse of a player who has left.
+- Once any wait is over, a meadow lets a person in exactly when the name is free there and it has
+  fewer than six people. A race under way never has the horse of a player who has left, though
+  someone who hangs up during a run of computer turns leaves only as it ends.
 
 Of the server's state:
 
@@ -161,9 +162,9 @@ Of the server's state:
 - Joining, playing and leaving change nothing in any other meadow, and tell nobody there.
 - A meadow is kept only while it has a person.
 - No `join` goes ahead while a meadow's arrivals and departures are over their limit, and no command
-  while its commands are over theirs, unless the sender is alone. Only that or a run makes a command
-  wait, and the news of an arrival or a departure counts against it only as part of a run. Counting
-  the news is only tested.
+  while its commands are over theirs, unless the sender is alone. Nothing else but a run of computer
+  turns has a command put off, and outside a run, visits never count against the limit on commands.
+  Counting the news, and trying again after a wait, are only tested.
 
 Nothing proves that a player stays connected, and a rider who is disconnected loses their horse.
 
