@@ -1086,3 +1086,58 @@ test "a shutdown doesn't wait for an idle player" with scenarios {
     expect receive("ann") == "The server is shutting down. Goodbye.\n"
   })
 }
+
+const watching = "You're watching this race, and will ride in the next.\n"
+
+test "a bad square is refused first, then the wrong player, and last the ground" with scenarios {
+  with_server(() => {
+    gather(["ann", "bob"])
+    expect send("ann", "start 007\n").starts_with("ann starts a race on field 7.\n")
+    gather(["cy"])
+    _ = receive("ann") + receive("bob")
+
+    expect send("bob", "plant a9\n") == "It's ann's turn.\n"
+    expect send("bob", "plant p1\n")
+      == "A square is a row from a to o and a column from 1 to 36, as in f12.\n"
+    for line in ["plant a9\n", "retire\n"] { expect send("cy", line) == watching }
+    expect send("cy", "try plant k12\n") == "A pole goes in open country, not in a pond.\n"
+    for name in ["ann", "bob", "cy"] { expect receive(name) == "" }
+  })
+}
+
+test "poles outlast the riders who retire, and the watcher rides in the next race" with scenarios {
+  with_server(() => {
+    start_race()
+    gather(["cy"])
+    _ = receive("ann") + receive("bob")
+    news = send("ann", "plant O033\n")
+    expect news.starts_with("ann plants a pole at o33.\n")
+    expect receive("bob") == news and receive("cy") == news
+
+    _ = send("ann", "retire\n")
+    expect send("ann", "retire\n") == watching
+    _ = send("bob", "retire\n") + receive("cy")
+    view = send("cy", "look\n")
+    picture = view.cut_text("@1 horse").0
+    expect picture.contains(" |/\\/\\/\\ o\n") and not picture.contains("@")
+    expect ends_race(view, "Poles, oldest first: o33\nEvery horse has retired, and nobody wins.")
+
+    expect send("cy", "start 7\n").ends_with(
+      "@1 bob is on c3.\n@2 ann is on h3.\n@3 cy is on m3.\nTurn 1 of 60: bob to move.\n"
+    )
+  })
+}
+
+test "a try of a winning move names no winner" with scenarios {
+  with_server(() => {
+    gather(["ann"])
+    _ = send("ann", "start 7\nplant b13\nplant d17\nplant d32\n")
+    tried = send("ann", "try plant e28\n")
+    expect tried.contains("@1 ann swings around e28 from k30 to c34.\n")
+    expect not tried.contains("wins")
+      and tried.ends_with("That was only a try. Nothing has moved.\n")
+
+    view = send("ann", "look\n")
+    expect view.contains("@1 ann is on k30.\n") and view.ends_with("Turn 4 of 60: ann to move.\n")
+  })
+}

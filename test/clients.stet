@@ -5,11 +5,15 @@ import net
 import settings
 import tasks
 
+pub fn program() -> Setting { Env.get("PROGRAM") else panic("PROGRAM isn't set") }
+
+pub fn server_command(port: net.Port) -> Command {
+  exec.any_program(program(), ["--listen", "127.0.0.1:{port}"])
+}
+
 pub fn with_server<E>(check: fn(net.Port) fails E) {
-  program = Env.get("PROGRAM") else panic("PROGRAM isn't set")
   port = settings.port("PORT") else panic("PORT isn't set")
-  command = exec.any_program(program, ["--listen", "127.0.0.1:{port}"])
-  :started(server) = exec.start(command, exec.Start { output: :pipe, error: :inherit })
+  :started(server) = exec.start(server_command(port), exec.Start { output: :pipe, error: :inherit })
     else panic("the server didn't start")
   if Exec.stream(server, :output)?.next() is none { panic("the server didn't start") }
 
@@ -24,6 +28,13 @@ pub fn read_until(client: net.Conn, is_complete: fn(Str) -> Bool) -> Text {
     text.add((bytes else panic("the server hung up after: {text}")).utf8_lossy())
   }
 
+  text
+}
+
+// Reads until the server hangs up.
+pub fn read_to_end(client: net.Conn) -> Text {
+  var text: Text = ""
+  while tasks.limit_waits(30s, () => client.next()) is some(bytes) { text.add(bytes.utf8_lossy()) }
   text
 }
 

@@ -1,7 +1,7 @@
 // Checks that a player who reads at 1 Mbit/s outlasts floods of news on the built server.
 import net
 import tasks
-import ./clients { join, read_turn, read_until }
+import ./clients { join, read_to_end, read_turn, read_until }
 
 const flood_time = 5s
 
@@ -31,7 +31,7 @@ fn come_and_go(port: net.Port, name: Str, meadow: Str) {
   while Clock.monotonic() - began < flood_time {
     stranger = net.connect("127.0.0.1", port)
     stranger.add("join {name} {meadow}\nquit\n".bytes)
-    while tasks.limit_waits(30s, () => stranger.next()) is not none {}
+    _ = read_to_end(stranger)
     Net.close(stranger)
   }
 }
@@ -93,9 +93,42 @@ fn check_invitations(port: net.Port) {
   if ann_heard.cut_text(last).0 != cy_heard.cut_text(last).0 { panic("ann's news wasn't cy's") }
 }
 
+// So many visitors want ann's meadow at once that some are turned away. They stay connected, and
+// the `join` that each has sent next gets them into a meadow of their own.
+fn check_crowd(port: net.Port) {
+  ann = join(port, "ann", "crowd")
+  names = List.filled_by(1500, index => index.zero_pad(16))
+  visitors = names.map(_ => net.connect("127.0.0.1", port))
+  for visitor in visitors {
+    _ = read_until(visitor, text => text.ends_with("the rules.\n"))
+  }
+
+  (_, replies) = tasks.all(
+    () => read_through(ann, "last has joined."),
+    () => {
+      for index, name in names {
+        visitors[index].add("join {name} crowd\njoin {name} {name}\nquit\n".bytes)
+      }
+
+      heard = visitors.map(visitor => read_to_end(visitor))
+      _ = join(port, "last", "crowd")
+      heard
+    },
+  )
+
+  crowded = "Too many people are trying to join that meadow. Try again later.\n"
+  if not replies.any(reply => reply.starts_with(crowded)) { panic("nobody was turned away") }
+  for index, name in names {
+    rest = replies[index].strip_prefix(crowded) else continue
+    is_alone = rest.starts_with("{name} has joined. Players: {name}.\n")
+    if not is_alone or not rest.ends_with("Goodbye.\n") { panic("{name} then got: {rest}") }
+  }
+}
+
 fn main() {
   clients.with_server(port => {
     for stranger_count in [1, 50] { check_strangers(port, stranger_count) }
     check_invitations(port)
+    check_crowd(port)
   })
 }
