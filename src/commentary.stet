@@ -1,14 +1,6 @@
 // Puts a race into words. Each function returns whole lines.
-import ./field { Terrain, square_name }
-import ./race { Horse, Move, Race, Refusal, Stride, turn_limit }
-
-table terrain_words(terrain: Terrain) -> Str {
-  :open  => "open country"
-  :hills => "the hills"
-  :hedge => "a hedge"
-  :pond  => "a pond"
-  :fence => "the fence"
-}
+import ./field { square_name }
+import ./race { Horse, Move, Race, Stride, turn_limit }
 
 fn label(horse: Horse) -> Text { "@{horse.number} {horse.rider}" }
 
@@ -35,7 +27,7 @@ fn stride_words(race: Race, stride: Stride) -> Text {
     :completed(pole, landing) =>
       "swings around {square_name(pole)} from {start} to {square_name(landing)}"
     :blocked(pole, obstacle) => {
-      what = terrain_words(race.land.terrain(obstacle))
+      what = field.terrain_name(race.land.terrain(obstacle))
       place = if field.is_inside(obstacle) { " at {square_name(obstacle)}" } else { "" }
       "stays on {start}: its arc around {square_name(pole)} meets {what}{place}"
     }
@@ -71,16 +63,4 @@ pub fn status(race: Race) -> Text {
   }
 
   "{ending}\nType start for a new race.\n"
-}
-
-pub fn refusal(reason: Refusal) -> Text {
-  match reason {
-    :race_over => "No race is under way. Type start to begin one.\n"
-    :not_racing => "You're watching this race, and will ride in the next.\n"
-    :not_your_turn(rider) => "It's {rider}'s turn.\n"
-    :not_open(terrain) => "A pole goes in open country, not in {terrain_words(terrain)}.\n"
-    :pole_there => "There's a pole there already.\n"
-    :horse_there => "There's a horse standing there.\n"
-    :no_pole_there => "There's no pole there to pull up.\n"
-  }
 }

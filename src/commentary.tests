@@ -42,8 +42,6 @@ test "a dead heat names both riders" {
 
 expect move("ann", :plant(at("o36"))) == "ann plants a pole at o36.\n"
 expect move("bob", :pull(at("a1"))) == "bob pulls up the pole at a1.\n"
-expect refusal(:pole_there) == "There's a pole there already.\n"
-expect refusal(:not_open(:hills)) == "A pole goes in open country, not in the hills.\n"
 
 test "poles are listed by age, and one that's planted again is the youngest" {
   var game = Race(Field {}, ["ann"])

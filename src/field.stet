@@ -27,6 +27,14 @@ pub table is_obstacle(terrain: Terrain) -> Bool {
   :open or :hills           => false
 }
 
+pub table terrain_name(terrain: Terrain) -> Str {
+  :open  => "open country"
+  :hills => "the hills"
+  :hedge => "a hedge"
+  :pond  => "a pond"
+  :fence => "the fence"
+}
+
 // The same number always gives the same field.
 pub type FieldNumber = Int where 0 <= it < field_count
 

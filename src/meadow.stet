@@ -4,7 +4,8 @@ import ./commentary
 import ./computer { Choice, Style, Turn }
 import ./field { FieldNumber }
 import ./picture
-import ./race { Move, Race, Refusal, Stride }
+import ./race { Move, Race, Stride }
+import ./refusal { Refusal }
 
 const max_people = 6
 const max_computers = 5
@@ -90,16 +91,8 @@ fn Meadow.roll_call(self) -> Text {
   "Players: {entries.join(", ")}.\n"
 }
 
-const race_under_way = "A race is under way.\n"
-
-pub table JoinRefusal | advice: Str {
-  name_taken          | "Someone in that meadow has that name. Choose another."
-  full                | "That meadow is full. Type join NAME MEADOW to open another."
-  crowded             | "Too many people are trying to join that meadow. Try again later."
-}
-
 // Returns the news for everyone in the meadow.
-pub fn Meadow.join(edit self, name: Name) -> Text fails JoinRefusal {
+pub fn Meadow.join(edit self, name: Name) -> Text fails Refusal {
   proved require not @is_mid_run()
   claim succeeds == (not (old self).has_player(name) and (old self).person_count() < 6)
   claim @players == if succeeds { old @players + [Player { name }] } else { old @players }
@@ -107,8 +100,8 @@ pub fn Meadow.join(edit self, name: Name) -> Text fails JoinRefusal {
   // A newcomer neither disturbs a race, buys its rider any time nor costs anyone an undo.
   claim identical(self, Meadow { ..old self, players: @players })
 
-  if @has_player(name) { fail JoinRefusal.name_taken }
-  if @person_count() >= max_people { fail JoinRefusal.full }
+  if @has_player(name) { fail Refusal.name_taken }
+  if @person_count() >= max_people { fail Refusal.meadow_full }
   @players.push(Player { name })
   "{name} has joined. {@roll_call()}"
 }
@@ -116,7 +109,7 @@ pub fn Meadow.join(edit self, name: Name) -> Text fails JoinRefusal {
 // What a player who has just joined should see.
 pub fn Meadow.welcome(self) -> Text {
   if @race is some(race) and not race.is_over() {
-    return "{overview(race)}{commentary.refusal(:not_racing)}"
+    return overview(race) + Refusal.not_racing.words()
   }
 
   hint = if @players.size == 1 { "To invite a computer rival, type invite NAME.\n" } else { "" }
@@ -283,39 +276,36 @@ pub fn Meadow.act(
   }
 
   match action {
-    :invite(guest, style) => @invite(name, guest, style)
-    :dismiss(guest) => @dismiss(name, guest)
-    :start(number) => @start(name, number else fresh_field, now)
+    :invite(guest, style) => :to_everyone(@invite(name, guest, style))
+    :dismiss(guest) => :to_everyone(@dismiss(name, guest))
+    :start(number) => :to_everyone(@start(name, number else fresh_field, now))
     :play(move) => :to_everyone(@play(name, move, now))
     :preview(move) => :to_player(@preview(move))
-    :undo => @undo(name, now)
+    :undo => :to_everyone(@undo(name, now))
     :look => :to_player(@look())
     :retire => :to_everyone(@retire(name, now))
-    :timeout => @call_timeout(name, now)
-  } catch refusal {
-    :to_player(commentary.refusal(refusal))
+    :timeout => :to_everyone(@call_timeout(name, now))
+  } catch reason {
+    :to_player(reason.words())
   }
 }
 
-fn Meadow.invite(edit self, host: Name, guest: Name, style: Style) -> Reply {
-  if @is_racing() { return :to_player(race_under_way) }
-  if @has_player(guest) { return :to_player("{JoinRefusal.name_taken.advice}\n") }
-  if @computer_count() >= max_computers {
-    return :to_player("This meadow has five computer riders already.\n")
-  }
-
+fn Meadow.invite(edit self, host: Name, guest: Name, style: Style) -> Text fails Refusal {
+  if @is_racing() { fail Refusal.race_under_way }
+  if @has_player(guest) { fail Refusal.name_taken }
+  if @computer_count() >= max_computers { fail Refusal.too_many_computers }
   @players.push(Player { name: guest, style })
-  :to_everyone("{host} invites {guest}. {@roll_call()}")
+  "{host} invites {guest}. {@roll_call()}"
 }
 
-fn Meadow.dismiss(edit self, host: Name, guest: Name) -> Reply {
-  if @is_racing() { return :to_player(race_under_way) }
+fn Meadow.dismiss(edit self, host: Name, guest: Name) -> Text fails Refusal {
+  if @is_racing() { fail Refusal.race_under_way }
   if not @players.any(player => player.name == guest and not player.is_person()) {
-    return :to_player("There's no computer rider of that name.\n")
+    fail Refusal.no_such_computer
   }
 
   @players.retain(player => player.name != guest)
-  :to_everyone("{host} dismisses {guest}. {@roll_call()}")
+  "{host} dismisses {guest}. {@roll_call()}"
 }
 
 // A computer rider rides if those ahead of it in the line leave it one of the spare horses.
@@ -368,11 +358,12 @@ fn Meadow.next_riders(self) -> List<Name> {
   riders
 }
 
-fn Meadow.start(edit self, name: Name, number: FieldNumber, now: MonotonicTime) -> Reply {
+fn Meadow.start(edit self, name: Name, number: FieldNumber, now: MonotonicTime) -> Text
+    fails Refusal {
   // Nobody can escape a losing race by starting another.
   claim if old @race is some(before) and not before.is_over() { identical(self, old self) }
 
-  if @is_racing() { return :to_player(race_under_way) }
+  if @is_racing() { fail Refusal.race_under_way }
 
   riders = @next_riders()
   race = Race(field.generate(number), riders)
@@ -388,13 +379,13 @@ fn Meadow.start(edit self, name: Name, number: FieldNumber, now: MonotonicTime) 
     @players.find_where(player => player.name == riders[0]) else panic("every rider is in the line")
   first = @players.remove(place)
   @players.push(first)
-  :to_everyone(news)
+  news
 }
 
 fn Meadow.play(edit self, name: Name, move: Move, now: MonotonicTime) -> Text fails Refusal {
   proved require not @is_mid_run()
 
-  edit race = @race else fail Refusal.race_over
+  edit race = @race else fail Refusal.no_race_yet
   before = copy race
   strides = race.play(name, move)
   @moved_from = before
@@ -403,25 +394,21 @@ fn Meadow.play(edit self, name: Name, move: Move, now: MonotonicTime) -> Text fa
   turn_news(name, move, race, strides)
 }
 
-const no_move_to_undo = "You have no move to take back.\n"
-
-fn Meadow.undo(edit self, name: Name, now: MonotonicTime) -> Reply {
-  race = @race else return :to_player(no_move_to_undo)
-  if race.has_rider(name) and @undo_users.has(name) {
-    return :to_player("You have already taken back a move in this race.\n")
-  }
+fn Meadow.undo(edit self, name: Name, now: MonotonicTime) -> Text fails Refusal {
+  race = @race else fail Refusal.no_move_to_undo
+  if race.has_rider(name) and @undo_users.has(name) { fail Refusal.undo_used }
 
   // A result is final, even if a slip brought it about.
-  if race.is_over() { return :to_player(no_move_to_undo) }
-  before = @moved_from else return :to_player(no_move_to_undo)
-  if before.rider_to_move() != name { return :to_player(no_move_to_undo) }
+  if race.is_over() { fail Refusal.no_move_to_undo }
+  before = @moved_from else fail Refusal.no_move_to_undo
+  if before.rider_to_move() != name { fail Refusal.no_move_to_undo }
 
   prove every horse in before.horses { race.has_rider(horse.rider) }
   @race = before
   @turn_began = now
   @moved_from = none
   @undo_users.push(name)
-  :to_everyone("{name} takes back a move.\n{overview(before)}")
+  "{name} takes back a move.\n{overview(before)}"
 }
 
 // Straight after my move, nobody else can take it back. If I do, the race is just as it was.
@@ -457,12 +444,12 @@ fn Meadow.after(self, name: Name, action: Action, now: MonotonicTime) -> Meadow 
 
 // Arcs are hard to judge by eye, so anyone may try a move at any time, on a copy of the race.
 fn Meadow.preview(self, move: Move) -> Text fails Refusal {
-  race = @race else fail Refusal.race_over
+  race = @race else fail Refusal.no_race_yet
   (trial, strides) = race.after_move(race.rider_to_move() else fail Refusal.race_over, move)
   "If that were played now:\n{aftermath(trial, strides)}That was only a try. Nothing has moved.\n"
 }
 
-fn Meadow.look(self) -> Text fails Refusal { overview(@race else fail Refusal.race_over) }
+fn Meadow.look(self) -> Text fails Refusal { overview(@race else fail Refusal.no_race_yet) }
 
 // The rider's horse has left the race, no earlier move can be taken back, and the clock has
 // restarted only if it was their turn.
@@ -476,7 +463,7 @@ spec fn Meadow.has_retired(self, before: Meadow, rider: Str, now: MonotonicTime)
 }
 
 fn Meadow.retire(edit self, name: Str, now: MonotonicTime) -> Text fails Refusal {
-  edit race = @race else fail Refusal.race_over
+  edit race = @race else fail Refusal.no_race_yet
   was_to_move = race.rider_to_move() == name
   race.retire(name)
   @moved_from = none
@@ -557,19 +544,15 @@ fn timeout_wait(race: Race, caller: Name) -> Duration {
   if race.horses.size >= 2 and not race.has_rider(caller) { watcher_wait } else { thinking_time }
 }
 
-fn Meadow.call_timeout(edit self, caller: Name, now: MonotonicTime) -> Reply fails Refusal {
+fn Meadow.call_timeout(edit self, caller: Name, now: MonotonicTime) -> Text fails Refusal {
   // No rider is put out before their time is up.
   claim if now - old @turn_began < thinking_time { identical(self, old self) }
 
-  race = @race else fail Refusal.race_over
+  race = @race else fail Refusal.no_race_yet
   rider = race.rider_to_move() else fail Refusal.race_over
   time_left = timeout_wait(race, caller) - (now - @turn_began)
-  if time_left > 0s {
-    seconds = time_left.micros().ceil_div(1_000_000)
-    return :to_player("{rider} still has {seconds.with_noun("second", "seconds")}.\n")
-  }
-
-  :to_everyone("{caller} calls a timeout on {rider}.\n{@retire(rider, now)}")
+  if time_left > 0s { fail Refusal.time_left(rider, time_left) }
+  "{caller} calls a timeout on {rider}.\n{@retire(rider, now)}"
 }
 
 fn overview(race: Race) -> Text {

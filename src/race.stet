@@ -1,6 +1,7 @@
 // One race: whose turn it is, what a turn does, and who has won.
-import ./field { Field, Terrain }
+import ./field { Field }
 import ./geometry { Square }
+import ./refusal { Refusal }
 import ./swing { Swing }
 
 // Night falls after this many turns, which one to six riders can share equally.
@@ -18,15 +19,6 @@ pub type Stride { pub readonly horse: Horse, pub readonly swing: Swing }
     :blocked(pole, obstacle) =>
       field.is_inside(pole) and geometry.is_on_arc(obstacle, @horse.square, pole)
   }
-
-pub type Refusal =
-  | race_over
-  | not_racing
-  | not_your_turn(Text)
-  | not_open(Terrain)
-  | pole_there
-  | horse_there
-  | no_pole_there
 
 pub type Race {
   pub readonly land: Field,
@@ -220,7 +212,7 @@ pub fn Race.play(edit self, rider: Str, move: Move) -> List<Stride> fails Refusa
   claim if not (old self).winners().is_empty() { identical(self, old self) }
   claim if (old self).is_over() { identical(self, old self) }
 
-  if @refusal(rider, move) is some(refusal) { fail refusal }
+  if @refusal(rider, move) is some(reason) { fail reason }
   before = @horses
   @advance(move)
   before.map(horse => Stride { horse, swing: swing.swing(@land, @poles, horse.square) })

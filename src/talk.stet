@@ -6,7 +6,7 @@ import server/config
 import server/listener
 import ./command { Command, Name, Seat }
 import ./computer
-import ./meadow { JoinRefusal }
+import ./refusal { Refusal }
 import ./state { Shared }
 import ./venue { NotYet }
 
@@ -53,14 +53,14 @@ fn admit(edit connection: listener.Connection) -> Player? {
           return none
         }
 
-        join(edit connection, seat) catch JoinRefusal(refusal) {
-          connection.send("{refusal.advice}\n")
+        join(edit connection, seat) catch Refusal(reason) {
+          connection.send(reason.words())
           continue
         }
 
         return Player { seat }
       }
-      :act(_) => connection.send("Type join NAME first.\n")
+      :act(_) => connection.send(Refusal.not_joined.words())
       :help => connection.send(command.help)
       :quit => {
         connection.send(farewell)
@@ -122,7 +122,7 @@ fn serve_player(edit connection: listener.Connection, seat: Seat) {
     }
 
     match understand(edit connection, line) else continue {
-      :join(_) => connection.send("You have already joined.\n")
+      :join(_) => connection.send(Refusal.already_joined.words())
       :act(action) => shared_state.change(
         Shared,
         (all, tx) => all.act(edit tx, seat, action),

@@ -4,8 +4,9 @@
 import ./command { Action, Name }
 import ./computer { Choice, Turn }
 import ./field { FieldNumber }
-import ./meadow { JoinRefusal, Meadow, Reply }
+import ./meadow { Meadow, Reply }
 import ./pace { Pace }
+import ./refusal { Refusal }
 
 // Together these come to 96 KB a second, where a player who reads at 1 Mbit/s takes 122. At worst
 // she is behind by their head starts, which are 24 KB, and a move with the rest of a race of
@@ -87,7 +88,7 @@ pub fn Venue.line_up(edit self, delay: Duration, now: MonotonicTime) -> Duration
   claim identical(self, Venue { ..old self, next_retry: @next_retry })
 
   wait = max(delay, @next_retry - now)
-  if wait > max_join_wait { fail JoinRefusal.crowded }
+  if wait > max_join_wait { fail Refusal.crowded }
   @next_retry = now + wait + retry_gap
   wait
 }

@@ -122,7 +122,7 @@ test "a flood of visits holds up no move, and its newcomers line up until there 
     is some(:to_everyone(_))
 
   for place in 0..600 { expect venue.line_up(delay, now) == delay + 5ms * place }
-  expect venue.line_up(delay, now) fails JoinRefusal.crowded
+  expect venue.line_up(delay, now) fails Refusal.crowded
   expect venue.join("cy", now + delay).starts_with("cy has joined.")
 }
 
