@@ -3,13 +3,10 @@ import ./command { Action, Name }
 import ./commentary
 import ./computer { Choice, Style, Turn }
 import ./field { FieldNumber }
+import ./line { Line, Player }
 import ./picture
 import ./race { Move, Race, Stride }
 import ./refusal { Refusal }
-
-const max_people = 6
-const max_computers = 5
-const max_horses = 6
 
 // After this long, another player may call a timeout. Nothing happens unless one does, so friends
 // can take as long as they like.
@@ -19,14 +16,9 @@ const thinking_time = 3m
 // their race.
 const watcher_wait = 15m
 
-// A person has no style, and a computer rider has one.
-data Player { name: Name, style: Style? = none }
-
-fn Player.is_person(self) -> Bool { @style is none }
-
 pub type Meadow {
-  players: List<Player> = [],  // the line, in the order that they'll ride in the next race
-  race: Race? = none,          // the latest race, which may be over
+  pub readonly line: Line = Line(),
+  race: Race? = none,  // the latest race, which may be over
   turn_began: MonotonicTime,
 
   // The race just before a person's latest move, until that's taken back or a rider goes out.
@@ -34,41 +26,18 @@ pub type Meadow {
   undo_users: List<Name> = [],  // those here who have used their undo in the latest race
   movers: List<Name> = [],  // the person who made each of its moves, even one that was taken back
 }
-  claim @players.count(player => player.is_person()) <= max_people
-  claim @players.count(player => not player.is_person()) <= max_computers
-  claim every later in 0..@players.size {
-    every earlier in 0..later { @players[earlier].name != @players[later].name }
-  }
-
   // A race never waits for someone who has gone.
   claim if @race is some(race) and not race.is_over() {
-    every horse in race.horses { @players.any(player => player.name == horse.rider) }
+    every horse in race.horses { @line.players.any(player => player.name == horse.rider) }
   }
 
   // An undo would give the turn to a person, and neither bring a horse back nor take one out.
   claim if @race is some(race) and not race.is_over() and @moved_from is some(before) {
-    (any player in @players { before.rider_to_move() == player.name and player.is_person() })
+    (any player in @line.players { before.rider_to_move() == player.name and player.is_person() })
       and every anyone: Text { before.has_rider(anyone) == race.has_rider(anyone) }
   }
 
 pub fn Meadow.new(now: MonotonicTime) -> Meadow { Meadow { turn_began: now } }
-
-fn Meadow.has_player(self, name: Str) -> Bool { @players.any(player => player.name == name) }
-
-pub spec fn Meadow.has_person(self, name: Name) -> Bool { @players.has(Player { name }) }
-
-pub fn Meadow.people(self) -> List<Name> {
-  claim every name: Name { result.has(name) == @has_person(name) }
-  claim every later in 0..result.size {
-    every earlier in 0..later { result[earlier] != result[later] }
-  }
-
-  @players.filter(player => player.is_person()).map(player => player.name)
-}
-
-fn Meadow.person_count(self) -> Int { @players.count(player => player.is_person()) }
-
-fn Meadow.computer_count(self) -> Int { @players.count(player => not player.is_person()) }
 
 fn Meadow.is_racing(self) -> Bool { @race is some(race) and not race.is_over() }
 
@@ -78,13 +47,13 @@ pub fn Meadow.is_mid_run(self) -> Bool {
   claim result
     == (@race is some(race)
       and race.rider_to_move() is some(rider)
-      and not any player in @players { player.name == rider and player.is_person() })
+      and not any player in @line.players { player.name == rider and player.is_person() })
 
-  @race is some(race) and computer_to_move(race, @players) is not none
+  @style_to_move() is not none
 }
 
 fn Meadow.roll_call(self) -> Text {
-  entries = @players.map(player => {
+  entries = @line.players.map(player => {
     if player.style is some(style) { "{player.name} ({style.name})" } else { "{player.name}" }
   })
 
@@ -94,15 +63,14 @@ fn Meadow.roll_call(self) -> Text {
 // Returns the news for everyone in the meadow.
 pub fn Meadow.join(edit self, name: Name) -> Text fails Refusal {
   proved require not @is_mid_run()
-  claim succeeds == (not (old self).has_player(name) and (old self).person_count() < 6)
-  claim @players == if succeeds { old @players + [Player { name }] } else { old @players }
+  claim succeeds == (not (old @line).has_player(name) and (old @line).person_count() < 6)
+  claim @line.players
+    == if succeeds { old @line.players + [Player { name }] } else { old @line.players }
 
   // A newcomer neither disturbs a race, buys its rider any time nor costs anyone an undo.
-  claim identical(self, Meadow { ..old self, players: @players })
+  claim identical(self, Meadow { ..old self, line: @line })
 
-  if @has_player(name) { fail Refusal.name_taken }
-  if @person_count() >= max_people { fail Refusal.meadow_full }
-  @players.push(Player { name })
+  @line.add_person(name)
   "{name} has joined. {@roll_call()}"
 }
 
@@ -112,7 +80,12 @@ pub fn Meadow.welcome(self) -> Text {
     return overview(race) + Refusal.not_racing.words()
   }
 
-  hint = if @players.size == 1 { "To invite a computer rival, type invite NAME.\n" } else { "" }
+  hint = if @line.players.size == 1 {
+    "To invite a computer rival, type invite NAME.\n"
+  } else {
+    ""
+  }
+
   "{hint}Type start when everyone is here, or to practice alone.\n"
 }
 
@@ -122,7 +95,7 @@ pub fn Meadow.leave(edit self, name: Name, now: MonotonicTime) -> Text {
 
   // This runs as a connection ends, where a panic would leave the seat taken for good.
   claim never panics
-  claim @players == (old @players).filter(player => player.name != name)
+  claim @line.players == (old @line.players).filter(player => player.name != name)
 
   // Leaving is retiring. It can't undo a win, and a watcher's going makes no difference.
   claim if (old self).accepts(name, :retire, now) {
@@ -143,7 +116,7 @@ pub fn Meadow.leave(edit self, name: Name, now: MonotonicTime) -> Text {
     }
   }
 
-  @players.retain(player => player.name != name)
+  @line.remove(name)
   @undo_users.retain(user => user != name)  // Whoever takes the name next is someone else.
   news
 }
@@ -153,9 +126,10 @@ pub type Reply = to_player(Text) | to_everyone(Text)
 // Whether an action goes ahead. A try or a look never does anything.
 spec fn Meadow.accepts(self, name: Name, action: Action, now: MonotonicTime) -> Bool {
   match action {
-    :invite(guest, _) => not @is_racing() and not @has_player(guest) and @computer_count() < 5
+    :invite(guest, _) =>
+      not @is_racing() and not @line.has_player(guest) and @line.computer_count() < 5
     :dismiss(guest) => not @is_racing()
-      and any player in @players { player.name == guest and not player.is_person() }
+      and any player in @line.players { player.name == guest and not player.is_person() }
     :start(_) => not @is_racing()
     :play(move) => @race is some(race) and race.rider_to_move() == name and race.allows(move)
     :preview(_) | :look => false
@@ -187,32 +161,32 @@ pub fn Meadow.act(
   claim if not is_accepted { identical(self, old self) }
 
   // No command costs a person their seat, or gives one to anyone else.
-  claim every anyone: Name { @has_person(anyone) == (old self).has_person(anyone) }
+  claim every anyone: Name { @line.has_person(anyone) == (old @line).has_person(anyone) }
 
   // A race begins on the field that was asked for, with a fresh clock. Its first rider goes to the
   // back of the line for the next.
   claim if is_accepted and action is :start(number) {
-    riders = (old self).next_riders()
+    riders = (old @line).next_riders()
     @race is some(race)
       and identical(race, Race(field.generate(number else fresh_field), riders))
       and @turn_began == now
-      and any place, first in old @players {
-        first.name == riders[0] and @players == (old @players).without(place) + [first]
+      and any place, first in old @line.players {
+        first.name == riders[0] and @line.players == (old @line.players).without(place) + [first]
       }
   }
 
   // A computer rider joins the back of the line or leaves it, and the last race stays as it was.
   claim if is_accepted and action is :invite(guest, style) {
-    identical(self, Meadow { ..old self, players: @players })
-      and @players == old @players + [Player { name: guest, style }]
+    identical(self, Meadow { ..old self, line: @line })
+      and @line.players == old @line.players + [Player { name: guest, style }]
   }
 
   claim if is_accepted and action is :dismiss(guest) {
-    identical(self, Meadow { ..old self, players: @players })
-      and @players == (old @players).filter(player => player.name != guest)
+    identical(self, Meadow { ..old self, line: @line })
+      and @line.players == (old @line.players).filter(player => player.name != guest)
   }
 
-  claim if action is :play(_) | :undo | :retire | :timeout { @players == old @players }
+  claim if action is :play(_) | :undo | :retire | :timeout { @line.players == old @line.players }
 
   // A move is one turn of the race, and restarts the clock. The news is of that very turn.
   claim if is_accepted and action is :play(move) and old @race is some(before) {
@@ -292,70 +266,15 @@ pub fn Meadow.act(
 
 fn Meadow.invite(edit self, host: Name, guest: Name, style: Style) -> Text fails Refusal {
   if @is_racing() { fail Refusal.race_under_way }
-  if @has_player(guest) { fail Refusal.name_taken }
-  if @computer_count() >= max_computers { fail Refusal.too_many_computers }
-  @players.push(Player { name: guest, style })
+  @line.add_computer(guest, style)
   "{host} invites {guest}. {@roll_call()}"
 }
 
 fn Meadow.dismiss(edit self, host: Name, guest: Name) -> Text fails Refusal {
   if @is_racing() { fail Refusal.race_under_way }
-  if not @players.any(player => player.name == guest and not player.is_person()) {
-    fail Refusal.no_such_computer
-  }
-
-  @players.retain(player => player.name != guest)
+  if @line.style_of(guest) is none { fail Refusal.no_such_computer }
+  @line.remove(guest)
   "{host} dismisses {guest}. {@roll_call()}"
-}
-
-// A computer rider rides if those ahead of it in the line leave it one of the spare horses.
-spec fn riders_among(line: [Player], spare_horses: Int) -> [Name] {
-  last = line.last() else return []
-  ahead = line[..line.size - 1]
-  rides = last.is_person() or ahead.count(player => not player.is_person()) < spare_horses
-  riders_among(ahead, spare_horses) + if rides { [last.name] } else { [] }
-}
-
-// All the people, and as many computer riders as fit, in the line's order.
-fn Meadow.next_riders(self) -> List<Name> {
-  claim result == riders_among(@players, 6 - @person_count())
-
-  // Computer riders cost no person a ride, and leave no horse unused.
-  claim every name: Name {
-    if @has_person(name) { result.has(name) }
-  }
-
-  claim result.size == min(@players.size, 6)
-  claim every rider in result { @has_player(rider) }
-  claim every later in 0..result.size {
-    every earlier in 0..later { result[earlier] != result[later] }
-  }
-
-  var riders = List<Name>(), spare_horses = max_horses - @person_count()
-  for place, player in @players {
-    invariant spare_horses
-      == max(6 - @person_count() - @players[..place].count(other => not other.is_person()), 0)
-    invariant riders.size + spare_horses
-      == 6 - @person_count() + @players[..place].count(other => other.is_person())
-
-    // Only computer riders are ever passed over.
-    invariant every other in @players[..place] {
-      if other.is_person() { riders.has(other.name) }
-    }
-
-    invariant every rider in riders {
-      any other in @players[..place] { other.name == rider }
-    }
-
-    if not player.is_person() {
-      if spare_horses == 0 { continue }
-      spare_horses -= 1
-    }
-
-    riders.push(player.name)
-  }
-
-  riders
 }
 
 fn Meadow.start(edit self, name: Name, number: FieldNumber, now: MonotonicTime) -> Text
@@ -365,7 +284,7 @@ fn Meadow.start(edit self, name: Name, number: FieldNumber, now: MonotonicTime) 
 
   if @is_racing() { fail Refusal.race_under_way }
 
-  riders = @next_riders()
+  riders = @line.next_riders()
   race = Race(field.generate(number), riders)
   news = "{name} starts a race on field {number}.\n{overview(race)}"
   @race = race
@@ -375,10 +294,7 @@ fn Meadow.start(edit self, name: Name, number: FieldNumber, now: MonotonicTime) 
   @movers.clear()
 
   // Moving first is an advantage, so it goes to each rider in turn.
-  place =
-    @players.find_where(player => player.name == riders[0]) else panic("every rider is in the line")
-  first = @players.remove(place)
-  @players.push(first)
+  @line.send_to_back(riders[0])
   news
 }
 
@@ -471,21 +387,13 @@ fn Meadow.retire(edit self, name: Str, now: MonotonicTime) -> Text fails Refusal
   "{name}'s horse retires from the race.\n{commentary.status(race)}"
 }
 
-// The player whose turn it is, with their style, if that's a computer rider.
-fn computer_to_move(race: Race, players: [Player]) -> (Name, Style)? {
-  claim if result is some((name, style)) {
-    race.rider_to_move() == name and players.has(Player { name, style })
-  }
-
-  rider = try race.rider_to_move()
-  player = try players.first_where(player => player.name == rider)
-  (player.name, try player.style)
-}
+// Returns none unless it's a computer rider's turn.
+fn Meadow.style_to_move(self) -> Style? { @line.style_of(try (try @race).rider_to_move()) }
 
 // Some person who is still racing has yet to make a move.
 spec fn Meadow.owes_a_first_move(self) -> Bool {
   @race is some(race) and any name: Name {
-    @has_person(name) and race.has_rider(name) and not @movers.has(name)
+    @line.has_person(name) and race.has_rider(name) and not @movers.has(name)
   }
 }
 
@@ -493,7 +401,7 @@ spec fn Meadow.owes_a_first_move(self) -> Bool {
 pub fn Meadow.computer_turn(self) -> Turn? {
   claim (result is not none) == @is_mid_run()
   claim if result is some(turn) {
-    identical(@race, some(turn.race)) and any player in @players {
+    identical(@race, some(turn.race)) and any player in @line.players {
       turn.race.rider_to_move() == player.name and player.style == turn.style
     }
   }
@@ -501,8 +409,8 @@ pub fn Meadow.computer_turn(self) -> Turn? {
   claim if result is some(turn) { turn.must_go_on == @owes_a_first_move() }
 
   race = try @race
-  (_, style) = try computer_to_move(race, @players)
-  must_go_on = @people().any(name => race.has_rider(name) and not @movers.has(name))
+  style = try @style_to_move()
+  must_go_on = @line.people().any(name => race.has_rider(name) and not @movers.has(name))
   Turn { race, style, must_go_on }
 }
 

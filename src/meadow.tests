@@ -31,7 +31,7 @@ fn Meadow.take_turn(edit self, number: Int, now: MonotonicTime) {
 }
 
 fn Meadow.act_if_present(edit self, who: Who, action: Action, now: MonotonicTime) {
-  if @has_player(who.name) { _ = @act(Name(who.name), action, 7, now) }
+  if @line.has_player(who.name) { _ = @act(Name(who.name), action, 7, now) }
 }
 
 // The lines that can outgrow 80 columns with three short names.
@@ -47,7 +47,7 @@ test "a race never waits for someone who has gone, and can always be drawn" (ste
   for step in steps {
     now = now + 1m
     match step {
-      :come(who) => if not meadow.has_player(who.name) { _ = meadow.join(Name(who.name)) }
+      :come(who) => if not meadow.line.has_player(who.name) { _ = meadow.join(Name(who.name)) }
       :go(who) => _ = meadow.leave(Name(who.name), now)
       :start(who) => meadow.act_if_present(who, :start(none), now)
       :retire(who) => meadow.act_if_present(who, :retire, now)
@@ -56,7 +56,7 @@ test "a race never waits for someone who has gone, and can always be drawn" (ste
     }
 
     race = meadow.race else panic("a race was started")
-    expect race.is_over() or race.horses.all(horse => meadow.has_player(horse.rider))
+    expect race.is_over() or race.horses.all(horse => meadow.line.has_player(horse.rider))
     expect meadow.look().lines().all(line => line.size <= 80 or is_long_list(line))
   }
 }
@@ -218,7 +218,7 @@ fn Meadow.hold_race(edit self, now: MonotonicTime) -> Text {
   _ = @act("ann", :start(7), 0, now)
   riders = (@race else panic("a race was started")).horses.map(horse => horse.rider).join(" ")
   _ = @finish_run(now)
-  for name in @people() {
+  for name in @line.people() {
     _ = @act(name, :retire, 0, now)
     _ = @finish_run(now)
   }
@@ -280,8 +280,8 @@ type FewSteps = List<Step> where it.size <= 12
 // Takes a step for people alone, and returns the news if it was for everyone.
 fn Meadow.news_of(edit self, step: Step, now: MonotonicTime) -> Text? {
   (name, action): (Text, Action) = match step {
-    :come(who) => return if @has_player(who.name) { none } else { @join(Name(who.name)) }
-    :go(who) => return if @person_count() > 1 {
+    :come(who) => return if @line.has_player(who.name) { none } else { @join(Name(who.name)) }
+    :go(who) => return if @line.person_count() > 1 {
       @leave(Name(who.name), now) + @finish_run(now)
     } else {
       none
@@ -295,7 +295,7 @@ fn Meadow.news_of(edit self, step: Step, now: MonotonicTime) -> Text? {
     }
   }
 
-  if not @has_player(name) { return none }
+  if not @line.has_player(name) { return none }
   if @act(Name(name), action, 7, now) is :to_everyone(news) {
     news + @finish_run(now)
   } else {
@@ -321,7 +321,7 @@ test "in any company a person is next, every turn is told, and a run has one pic
     first_turn = if step is :start(_) { 1 } else { meadow.race?.turn_number else 1 }
     news = meadow.news_of(step, now) else continue
     race = meadow.race else panic("a race was started")
-    if race.rider_to_move() is some(rider) { expect meadow.people().has(Name(rider)) }
+    if race.rider_to_move() is some(rider) { expect meadow.line.people().has(Name(rider)) }
 
     turns = race.turn_number - first_turn
     expect news.count(" plants a pole at ") + news.count(" pulls up the pole at ") == turns
@@ -370,7 +370,7 @@ test "undo matches a model that remembers the whole race" (rival: Style?, rounds
     }
 
     for who in callers {
-      if not meadow.has_player(who.name) { continue }
+      if not meadow.line.has_player(who.name) { continue }
       expected = expected_undo(who.name, meadow.race else panic("a race was started"), events)
       expect meadow.act(Name(who.name), :undo, 0, now) == expected
       if expected is :to_everyone(news) {

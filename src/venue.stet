@@ -51,7 +51,7 @@ pub fn Venue.computer_turn(self) -> Turn? { @meadow.computer_turn() }
 
 pub spec fn Venue.has_person(self, name: Name) -> Bool {
   opaque
-  @meadow.has_person(name) and not @leavers.has(name)
+  @meadow.line.has_person(name) and not @leavers.has(name)
 }
 
 // Those who are still connected.
@@ -61,7 +61,7 @@ pub fn Venue.people(self) -> List<Name> {
     every earlier in 0..later { result[earlier] != result[later] }
   }
 
-  @meadow.people().filter(name => not @leavers.has(name))
+  @meadow.line.people().filter(name => not @leavers.has(name))
 }
 
 // Returns the news for everyone in the meadow.

@@ -81,7 +81,7 @@ test "however slow computer riders are, players are told just what instant ones 
   }
 
   while venue.computer_turn() is some(turn) { told += venue.ride(turn.choose(), now) else "" }
-  expect told == model.news and venue.people() == model.meadow.people()
+  expect told == model.news and venue.people() == model.meadow.line.people()
 }
 
 test "a rider has a full clock after a slow run, in which a rival hung up" {
