@@ -1,11 +1,10 @@
 // A meadow is where a few players meet to race.
 import ./command { Action, Name }
-import ./commentary
 import ./computer { Choice, Style, Turn }
 import ./field { FieldNumber }
 import ./line { Line, Player }
-import ./picture
-import ./race { Move, Race, Stride }
+import ./news
+import ./race { Move, Race }
 import ./refusal { Refusal }
 
 // After this long, another player may call a timeout. Nothing happens unless one does, so friends
@@ -52,14 +51,6 @@ pub fn Meadow.is_mid_run(self) -> Bool {
   @style_to_move() is not none
 }
 
-fn Meadow.roll_call(self) -> Text {
-  entries = @line.players.map(player => {
-    if player.style is some(style) { "{player.name} ({style.name})" } else { "{player.name}" }
-  })
-
-  "Players: {entries.join(", ")}.\n"
-}
-
 // Returns the news for everyone in the meadow.
 pub fn Meadow.join(edit self, name: Name) -> Text fails Refusal {
   proved require not @is_mid_run()
@@ -71,22 +62,14 @@ pub fn Meadow.join(edit self, name: Name) -> Text fails Refusal {
   claim identical(self, Meadow { ..old self, line: @line })
 
   @line.add_person(name)
-  "{name} has joined. {@roll_call()}"
+  news.arrival(name, @line)
 }
 
 // What a player who has just joined should see.
 pub fn Meadow.welcome(self) -> Text {
-  if @race is some(race) and not race.is_over() {
-    return overview(race) + Refusal.not_racing.words()
-  }
+  if @race is some(race) and not race.is_over() { return news.welcome_to_watch(race) }
 
-  hint = if @line.players.size == 1 {
-    "To invite a computer rival, type invite NAME.\n"
-  } else {
-    ""
-  }
-
-  "{hint}Type start when everyone is here, or to practice alone.\n"
+  news.welcome_between_races(@line)
 }
 
 // Returns the news for those who remain.
@@ -109,16 +92,16 @@ pub fn Meadow.leave(edit self, name: Name, now: MonotonicTime) -> Text {
   claim @undo_users == (old @undo_users).filter(user => user != name)
   claim @movers == old @movers
 
-  var news: Text = "{name} has left.\n"
+  var text = news.departure(name)
   if @race is some(race) and not race.is_over() and race.has_rider(name) {
-    news += @retire(name, now) catch _ {
+    text += @retire(name, now) catch _ {
       panic("a rider can always retire from a race that's under way")
     }
   }
 
   @line.remove(name)
   @undo_users.retain(user => user != name)  // Whoever takes the name next is someone else.
-  news
+  text
 }
 
 pub type Reply = to_player(Text) | to_everyone(Text)
@@ -194,8 +177,8 @@ pub fn Meadow.act(
     @race is some(race)
       and identical(race, after)
       and @turn_began == now
-      and result is :to_everyone(news)
-      and news == turn_news(name, move, after, strides)
+      and result is :to_everyone(text)
+      and text == news.full_turn(name, move, after, strides)
   }
 
   // What an undo can go back to is the position that the latest move was made from, and a new race
@@ -267,14 +250,14 @@ pub fn Meadow.act(
 fn Meadow.invite(edit self, host: Name, guest: Name, style: Style) -> Text fails Refusal {
   if @is_racing() { fail Refusal.race_under_way }
   @line.add_computer(guest, style)
-  "{host} invites {guest}. {@roll_call()}"
+  news.invitation(host, guest, @line)
 }
 
 fn Meadow.dismiss(edit self, host: Name, guest: Name) -> Text fails Refusal {
   if @is_racing() { fail Refusal.race_under_way }
   if @line.style_of(guest) is none { fail Refusal.no_such_computer }
   @line.remove(guest)
-  "{host} dismisses {guest}. {@roll_call()}"
+  news.dismissal(host, guest, @line)
 }
 
 fn Meadow.start(edit self, name: Name, number: FieldNumber, now: MonotonicTime) -> Text
@@ -286,7 +269,7 @@ fn Meadow.start(edit self, name: Name, number: FieldNumber, now: MonotonicTime) 
 
   riders = @line.next_riders()
   race = Race(field.generate(number), riders)
-  news = "{name} starts a race on field {number}.\n{overview(race)}"
+  text = news.start(name, number, race)
   @race = race
   @turn_began = now
   @moved_from = none
@@ -295,7 +278,7 @@ fn Meadow.start(edit self, name: Name, number: FieldNumber, now: MonotonicTime) 
 
   // Moving first is an advantage, so it goes to each rider in turn.
   @line.send_to_back(riders[0])
-  news
+  text
 }
 
 fn Meadow.play(edit self, name: Name, move: Move, now: MonotonicTime) -> Text fails Refusal {
@@ -307,7 +290,7 @@ fn Meadow.play(edit self, name: Name, move: Move, now: MonotonicTime) -> Text fa
   @moved_from = before
   @movers.push(name)
   @turn_began = now
-  turn_news(name, move, race, strides)
+  news.full_turn(name, move, race, strides)
 }
 
 fn Meadow.undo(edit self, name: Name, now: MonotonicTime) -> Text fails Refusal {
@@ -324,7 +307,7 @@ fn Meadow.undo(edit self, name: Name, now: MonotonicTime) -> Text fails Refusal 
   @turn_began = now
   @moved_from = none
   @undo_users.push(name)
-  "{name} takes back a move.\n{overview(before)}"
+  news.undo(name, before)
 }
 
 // Straight after my move, nobody else can take it back. If I do, the race is just as it was.
@@ -362,10 +345,10 @@ fn Meadow.after(self, name: Name, action: Action, now: MonotonicTime) -> Meadow 
 fn Meadow.preview(self, move: Move) -> Text fails Refusal {
   race = @race else fail Refusal.no_race_yet
   (trial, strides) = race.after_move(race.rider_to_move() else fail Refusal.race_over, move)
-  "If that were played now:\n{aftermath(trial, strides)}That was only a try. Nothing has moved.\n"
+  news.preview(trial, strides)
 }
 
-fn Meadow.look(self) -> Text fails Refusal { overview(@race else fail Refusal.no_race_yet) }
+fn Meadow.look(self) -> Text fails Refusal { news.overview(@race else fail Refusal.no_race_yet) }
 
 // The rider's horse has left the race, no earlier move can be taken back, and the clock has
 // restarted only if it was their turn.
@@ -384,7 +367,7 @@ fn Meadow.retire(edit self, name: Str, now: MonotonicTime) -> Text fails Refusal
   race.retire(name)
   @moved_from = none
   if was_to_move { @turn_began = now }
-  "{name}'s horse retires from the race.\n{commentary.status(race)}"
+  news.retirement(name, race)
 }
 
 // Returns none unless it's a computer rider's turn.
@@ -443,8 +426,8 @@ pub fn Meadow.ride(edit self, choice: Choice, now: MonotonicTime) -> Text {
 
   @race = race
   @turn_began = now
-  if not @is_mid_run() { return turn_news(rider, choice.move, race, strides) }
-  commentary.move(rider, choice.move) + commentary.strides(race, strides)
+  if not @is_mid_run() { return news.full_turn(rider, choice.move, race, strides) }
+  news.brief_turn(rider, choice.move, race, strides)
 }
 
 // How long a turn has to last before this player may call a timeout.
@@ -460,22 +443,5 @@ fn Meadow.call_timeout(edit self, caller: Name, now: MonotonicTime) -> Text fail
   rider = race.rider_to_move() else fail Refusal.race_over
   time_left = timeout_wait(race, caller) - (now - @turn_began)
   if time_left > 0s { fail Refusal.time_left(rider, time_left) }
-  "{caller} calls a timeout on {rider}.\n{@retire(rider, now)}"
-}
-
-fn overview(race: Race) -> Text {
-  "{picture.draw(race)}{picture.legend}{commentary.places(race)}{commentary.poles(race)}"
-    + commentary.status(race)
-}
-
-fn turn_news(name: Str, move: Move, race: Race, strides: [Stride]) -> Text {
-  proved require match move {
-    :plant(square) | :pull(square) => field.is_inside(square)
-  }
-
-  "{commentary.move(name, move)}{aftermath(race, strides)}{commentary.status(race)}"
-}
-
-fn aftermath(race: Race, strides: [Stride]) -> Text {
-  "{picture.draw(race, strides)}{commentary.strides(race, strides)}{commentary.poles(race)}"
+  news.timeout(caller, rider) + @retire(rider, now)
 }

@@ -241,7 +241,8 @@ test "every person rides, with as many computer riders as fit, and the first goe
   // Computer riders that are left out keep their places, even at the front of the line.
   for _ in 0..4 { _ = meadow.hold_race(now) }
   expect meadow.hold_race(now) == "flo bob cy di ed ann"
-  expect meadow.roll_call() == "Players: dobbin (gentle), fox (sly), bob, cy, di, ed, ann, flo.\n"
+  expect news.roll_call(meadow.line)
+    == "Players: dobbin (gentle), fox (sly), bob, cy, di, ed, ann, flo.\n"
 }
 
 test "a computer rider is a rival for a watcher's wait, and its move leaves a full clock" {
