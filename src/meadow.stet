@@ -21,19 +21,30 @@ pub type Meadow {
   movers: List<Name> = [],  // the person who made each of its moves, even one that was taken back
 }
   // A race never waits for someone who has gone.
-  claim if @race is some(race) and not race.is_over() {
+  claim if @race_under_way() is some(race) {
     every horse in race.horses { @line.players.any(player => player.name == horse.rider) }
   }
 
   // An undo would give the turn to a person, and neither bring a horse back nor take one out.
-  claim if @race is some(race) and not race.is_over() and @moved_from is some(before) {
+  claim if @race_under_way() is some(race) and @moved_from is some(before) {
     (any player in @line.players { before.rider_to_move() == player.name and player.is_person() })
       and every anyone: Text { before.has_rider(anyone) == race.has_rider(anyone) }
   }
 
 pub fn Meadow.new(now: MonotonicTime) -> Meadow { Meadow { turn_began: now } }
 
-fn Meadow.is_racing(self) -> Bool { @race is some(race) and not race.is_over() }
+fn Meadow.race_under_way(self) -> read Race? {
+  // Other claims ask this function whether there's a race, so it mustn't hide one or revive one.
+  claim match @race {
+    some(race) if not race.is_over() => result is some(found) and identical(found, race)
+    else => result is none
+  }
+
+  race = try @race
+  if race.is_over() { none } else { race }
+}
+
+fn Meadow.is_racing(self) -> Bool { @race_under_way() is not none }
 
 pub type Reply = to_player(Text) | to_everyone(Text)
 
@@ -51,9 +62,8 @@ spec fn Meadow.accepts(self, name: Name, action: Action, now: MonotonicTime) -> 
       and not @undo_users.has(name)
       and @moved_from is some(before)
       and before.rider_to_move() == name
-    :retire => @race is some(race) and not race.is_over() and race.has_rider(name)
-    :timeout => @race is some(race)
-      and not race.is_over()
+    :retire => @race_under_way() is some(race) and race.has_rider(name)
+    :timeout => @race_under_way() is some(race)
       and now - @turn_began >= if race.has_rider(name) or race.horses.size == 1 { 3m } else { 15m }
   }
 }
@@ -157,7 +167,7 @@ pub fn Meadow.act(
   }
 
   // For a turn's first 15 minutes, nothing that a watcher types can disturb a race between rivals.
-  claim if old @race is some(before) and not before.is_over() and before.horses.size >= 2 {
+  claim if (old self).race_under_way() is some(before) and before.horses.size >= 2 {
     if now - old @turn_began < 15m and every horse in before.horses { horse.rider != name } {
       identical(self, old self)
     }

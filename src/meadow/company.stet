@@ -17,8 +17,7 @@ pub fn Meadow.join(edit self, name: Name) -> Text fails Refusal {
 
 // What a player who has just joined should see.
 pub fn Meadow.welcome(self) -> Text {
-  if @race is some(race) and not race.is_over() { return news.welcome_to_watch(race) }
-
+  if @race_under_way() is some(race) { return news.welcome_to_watch(race) }
   news.welcome_between_races(@line)
 }
 
@@ -43,7 +42,7 @@ pub fn Meadow.leave(edit self, name: Name, now: MonotonicTime) -> Text {
   claim @movers == old @movers
 
   var text = news.departure(name)
-  if @race is some(race) and not race.is_over() and race.has_rider(name) {
+  if @race_under_way() is some(race) and race.has_rider(name) {
     text += @retire(name, now) catch _ {
       panic("a rider can always retire from a race that's under way")
     }
