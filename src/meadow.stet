@@ -80,75 +80,28 @@ pub fn Meadow.act(
 
   // Everyone is told of an action that goes ahead. Any other is answered privately, and changes
   // nothing, not even the clock.
-  spec is_accepted = (old self).accepts(name, action, now)
-  claim (result is :to_everyone(_)) == is_accepted
-  claim if not is_accepted { identical(self, old self) }
+  claim (result is :to_everyone(_)) == (old self).accepts(name, action, now)
+  claim if result is :to_player(_) { identical(self, old self) }
+
+  // Each part says what its own actions do, to every field.
+  claim if result is :to_everyone(text) {
+    match action {
+      :invite(guest, style) => @has_invited(old self, guest, style)
+      :dismiss(guest) => @has_dismissed(old self, guest)
+      :start(number) => {
+        race = Race(field.generate(number else fresh_field), (old @line).next_riders())
+        @has_started(old self, race, now)
+      }
+      :play(move) => @has_played(old self, name, move, now, text)
+      :preview(_) | :look => false
+      :undo => @has_undone(old self, name, now)
+      :retire => @has_retired(old self, name, now)
+      :timeout => @has_timed_out(old self, now)
+    }
+  }
 
   // No command costs a person their seat, or gives one to anyone else.
   claim every anyone: Name { @line.has_person(anyone) == (old @line).has_person(anyone) }
-
-  // A race begins on the field that was asked for, with a fresh clock. Its first rider goes to the
-  // back of the line for the next.
-  claim if is_accepted and action is :start(number) {
-    riders = (old @line).next_riders()
-    @race is some(race)
-      and identical(race, Race(field.generate(number else fresh_field), riders))
-      and @turn_began == now
-      and any place, first in old @line.players {
-        first.name == riders[0] and @line.players == (old @line.players).without(place) + [first]
-      }
-  }
-
-  // A computer rider joins the back of the line or leaves it, and the last race stays as it was.
-  claim if is_accepted and action is :invite(guest, style) {
-    identical(self, Meadow { ..old self, line: @line })
-      and @line.players == old @line.players + [Player { name: guest, style }]
-  }
-
-  claim if is_accepted and action is :dismiss(guest) {
-    identical(self, Meadow { ..old self, line: @line })
-      and @line.players == (old @line.players).filter(player => player.name != guest)
-  }
-
-  claim if action is :play(_) | :undo | :retire | :timeout { @line.players == old @line.players }
-
-  // A move is one turn of the race, and restarts the clock. The news is of that very turn.
-  claim if is_accepted and action is :play(move) and old @race is some(before) {
-    (after, strides) = before.after_move(name, move)
-    @race is some(race)
-      and identical(race, after)
-      and @turn_began == now
-      and result is :to_everyone(text)
-      and text == news.full_turn(name, move, after, strides)
-  }
-
-  // What an undo can go back to is the position that the latest move was made from, and a new race
-  // has none.
-  claim if is_accepted and action is :play(_) { identical(@moved_from, old @race) }
-  claim if is_accepted and action is :start(_) { @moved_from is none }
-
-  // An undo goes back to that position, and no further, with a fresh clock.
-  claim if is_accepted and action is :undo {
-    identical(@race, old @moved_from)
-      and @moved_from is none
-      and @turn_began == now
-      and @race is some(race)
-      and race.rider_to_move() == name
-  }
-
-  // Only an undo that goes ahead uses one up, and only a new race gives it back.
-  claim @undo_users == match action {
-    :undo if is_accepted => old @undo_users + [name]
-    :start(_) if is_accepted => []
-    else => old @undo_users
-  }
-
-  // Only a move of their own, in this race, counts as a person's having moved.
-  claim @movers == match action {
-    :play(_) if is_accepted => old @movers + [name]
-    :start(_) if is_accepted => []
-    else => old @movers
-  }
 
   // Short of a new race, nothing changes a result, or gives a horse to someone who has none.
   claim if action is not :start(_) and old @race is some(before) {
@@ -158,12 +111,6 @@ pub fn Meadow.act(
       } else {
         every anyone: Text { before.has_rider(anyone) or not race.has_rider(anyone) }
       }
-  }
-
-  // A player can retire only their own horse, and a timeout only that of the rider to move.
-  claim if is_accepted and action is :retire { @has_retired(old self, name, now) }
-  claim if is_accepted and action is :timeout and old @race is some(before) {
-    before.rider_to_move() is some(rider) and @has_retired(old self, rider, now)
   }
 
   // For a turn's first 15 minutes, nothing that a watcher types can disturb a race between rivals.

@@ -31,7 +31,7 @@ pub fn Meadow.leave(edit self, name: Name, now: MonotonicTime) -> Text {
 
   // Leaving is retiring. It can't undo a win, and a watcher's going makes no difference.
   claim if (old self).accepts(name, :retire, now) {
-    @has_retired(old self, name, now)
+    @has_put_out(old self, name, now)
   } else {
     identical(@race, old @race)
       and @turn_began == old @turn_began
@@ -53,10 +53,22 @@ pub fn Meadow.leave(edit self, name: Name, now: MonotonicTime) -> Text {
   text
 }
 
+// A computer rider has joined the back of the line, and the last race is as it was.
+spec fn Meadow.has_invited(self, before: Meadow, guest: Name, style: Style) -> Bool {
+  identical(self, Meadow { ..before, line: @line })
+    and @line.players == before.line.players + [Player { name: guest, style }]
+}
+
 fn Meadow.invite(edit self, host: Name, guest: Name, style: Style) -> Text fails Refusal {
   if @is_racing() { fail Refusal.race_under_way }
   @line.add_computer(guest, style)
   news.invitation(host, guest, @line)
+}
+
+// Just that one has left the line, and the last race is as it was.
+spec fn Meadow.has_dismissed(self, before: Meadow, guest: Name) -> Bool {
+  identical(self, Meadow { ..before, line: @line })
+    and @line.players == before.line.players.filter(player => player.name != guest)
 }
 
 fn Meadow.dismiss(edit self, host: Name, guest: Name) -> Text fails Refusal {

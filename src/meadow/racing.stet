@@ -1,11 +1,23 @@
 // What people do in a race: start it, move, try a move, look and retire.
 part of meadow
 
+// This race has begun, with a fresh clock. Nobody has moved in it, and everyone has an undo again.
+// Its first rider has gone to the back of the line for the next.
+spec fn Meadow.has_started(self, before: Meadow, race: Race, now: MonotonicTime) -> Bool {
+  identical(@race, some(race))
+    and @turn_began == now
+    and @moved_from is none
+    and @undo_users.is_empty()
+    and @movers.is_empty()
+    and any place, first in before.line.players {
+      race.rider_to_move() == first.name
+        and @line.players == before.line.players.without(place) + [first]
+    }
+}
+
 fn Meadow.start(edit self, name: Name, number: FieldNumber, now: MonotonicTime) -> Text
     fails Refusal {
   // Nobody can escape a losing race by starting another.
-  claim if old @race is some(before) and not before.is_over() { identical(self, old self) }
-
   if @is_racing() { fail Refusal.race_under_way }
 
   riders = @line.next_riders()
@@ -20,6 +32,28 @@ fn Meadow.start(edit self, name: Name, number: FieldNumber, now: MonotonicTime) 
   // Moving first is an advantage, so it goes to each rider in turn.
   @line.send_to_back(riders[0])
   text
+}
+
+// The move was one turn of the race, and `text` is the news of that very turn. The clock has
+// restarted, this person counts as having moved, and an undo would go back to where they moved
+// from.
+spec fn Meadow.has_played(
+  self,
+  before: Meadow,
+  name: Name,
+  move: Move,
+  now: MonotonicTime,
+  text: Str,
+) -> Bool {
+  race = before.race else return false
+  (after, strides) = race.after_move(name, move) catch _ { return false }
+  identical(@race, some(after))
+    and text == news.full_turn(name, move, after, strides)
+    and @turn_began == now
+    and @movers == before.movers + [name]
+    and identical(@moved_from, before.race)
+    and @undo_users == before.undo_users
+    and @line.players == before.line.players
 }
 
 fn Meadow.play(edit self, name: Name, move: Move, now: MonotonicTime) -> Text fails Refusal {
@@ -45,13 +79,21 @@ fn Meadow.look(self) -> Text fails Refusal { news.overview(@race else fail Refus
 
 // The rider's horse has left the race, no earlier move can be taken back, and the clock has
 // restarted only if it was their turn.
-spec fn Meadow.has_retired(self, before: Meadow, rider: Str, now: MonotonicTime) -> Bool {
+spec fn Meadow.has_put_out(self, before: Meadow, rider: Str, now: MonotonicTime) -> Bool {
   race = before.race else return false
   race.after_retiring(rider) returns after
     and @race is some(latest)
     and identical(latest, after)
     and @moved_from is none
     and @turn_began == if race.rider_to_move() == rider { now } else { before.turn_began }
+}
+
+// The rider is out, but keeps their place in the line, and nobody gains or loses an undo or a move.
+spec fn Meadow.has_retired(self, before: Meadow, rider: Str, now: MonotonicTime) -> Bool {
+  @has_put_out(before, rider, now)
+    and @line.players == before.line.players
+    and @undo_users == before.undo_users
+    and @movers == before.movers
 }
 
 fn Meadow.retire(edit self, name: Str, now: MonotonicTime) -> Text fails Refusal {

@@ -14,10 +14,14 @@ fn timeout_wait(race: Race, caller: Name) -> Duration {
   if race.horses.size >= 2 and not race.has_rider(caller) { watcher_wait } else { thinking_time }
 }
 
-fn Meadow.call_timeout(edit self, caller: Name, now: MonotonicTime) -> Text fails Refusal {
-  // No rider is put out before their time is up.
-  claim if now - old @turn_began < thinking_time { identical(self, old self) }
+// A timeout retires only the horse of the rider to move.
+spec fn Meadow.has_timed_out(self, before: Meadow, now: MonotonicTime) -> Bool {
+  before.race is some(race)
+    and race.rider_to_move() is some(rider)
+    and @has_retired(before, rider, now)
+}
 
+fn Meadow.call_timeout(edit self, caller: Name, now: MonotonicTime) -> Text fails Refusal {
   race = @race else fail Refusal.no_race_yet
   rider = race.rider_to_move() else fail Refusal.race_over
   time_left = timeout_wait(race, caller) - (now - @turn_began)

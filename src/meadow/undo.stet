@@ -1,6 +1,19 @@
 // Taking back a move, which each person may do once in a race.
 part of meadow
 
+// The race has gone back to the position that this person moved from, and no further, with a fresh
+// clock. They have used up their own undo, and still count as having moved.
+spec fn Meadow.has_undone(self, before: Meadow, name: Name, now: MonotonicTime) -> Bool {
+  identical(@race, before.moved_from)
+    and @race is some(race)
+    and race.rider_to_move() == name
+    and @moved_from is none
+    and @turn_began == now
+    and @undo_users == before.undo_users + [name]
+    and @movers == before.movers
+    and @line.players == before.line.players
+}
+
 fn Meadow.undo(edit self, name: Name, now: MonotonicTime) -> Text fails Refusal {
   race = @race else fail Refusal.no_move_to_undo
   if race.has_rider(name) and @undo_users.has(name) { fail Refusal.undo_used }
