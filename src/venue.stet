@@ -18,11 +18,16 @@ const visit_rate = 32 << 10
 const retry_gap = 5ms  // about what the news of one visit takes
 const max_join_wait = 3s
 
+// All that's put off until a run of computer turns has ended.
+type Run {
+  news: Text,                // of its turns so far, and of whatever led to them
+  leavers: List<Name> = [],  // those whose connections have ended meanwhile
+  is_own: Bool = false,      // It was begun by a command of the only person here.
+}
+
 pub type Venue {
   meadow: Meadow,
-  held_news: Text = "",      // of the run that's under way, and of whatever led to it
-  leavers: List<Name> = [],  // those whose connections have ended during that run
-  is_own_run: Bool = false,  // It was begun by a command of the only person here.
+  run: Run? = none,
 
   // Coming and going has a pace of its own, so that it never holds up a move.
   commands: Pace,
@@ -30,7 +35,7 @@ pub type Venue {
   next_retry: MonotonicTime,  // the earliest that hasn't been given to a newcomer
 }
   // No news is kept back, and no seat kept taken, once a run has ended.
-  claim @meadow.is_mid_run() or (@held_news.is_empty() and @leavers.is_empty())
+  claim (@run is not none) == @meadow.is_mid_run()
 
 // Nothing has changed, and the caller should ask again once the run has ended or the time has
 // passed.
@@ -45,13 +50,19 @@ pub fn Venue.new(now: MonotonicTime) -> Venue {
   }
 }
 
-pub fn Venue.is_mid_run(self) -> Bool { @meadow.is_mid_run() }
+pub fn Venue.is_mid_run(self) -> Bool { @run is not none }
+
+spec fn Venue.held_news(self) -> Str {
+  if @run is some(run) { run.news } else { "" }
+}
+
+fn Venue.has_hung_up(self, name: Name) -> Bool { @run is some(run) and run.leavers.has(name) }
 
 pub fn Venue.computer_turn(self) -> Turn? { @meadow.computer_turn() }
 
 pub spec fn Venue.has_person(self, name: Name) -> Bool {
   opaque
-  @meadow.line.has_person(name) and not @leavers.has(name)
+  @meadow.line.has_person(name) and not @has_hung_up(name)
 }
 
 // Those who are still connected.
@@ -61,7 +72,7 @@ pub fn Venue.people(self) -> List<Name> {
     every earlier in 0..later { result[earlier] != result[later] }
   }
 
-  @meadow.line.people().filter(name => not @leavers.has(name))
+  @meadow.line.people().filter(name => not @has_hung_up(name))
 }
 
 // Returns the news for everyone in the meadow.
@@ -118,7 +129,7 @@ pub fn Venue.act(
   claim every Meadow.act(_, who, done, _, at) returned reply {
     succeeds
       and (who, done, at) == (name, action, now)
-      and reply == (result else :to_everyone(@held_news))
+      and reply == (result else :to_everyone(@held_news()))
   }
 
   if @is_mid_run() { fail NotYet.mid_run }
@@ -130,8 +141,7 @@ pub fn Venue.act(
   reply = @meadow.act(name, action, fresh_field, now)
   :to_everyone(news) = reply else return reply
   if @meadow.is_mid_run() {
-    @held_news = news
-    @is_own_run = is_alone
+    @run = Run { news, is_own: is_alone }
     return none
   }
 
@@ -150,21 +160,20 @@ pub fn Venue.leave(edit self, name: Name, now: MonotonicTime) -> Text? {
   claim @commands == old @commands
 
   // A departure waits for the end of a run. At any other time it takes effect at once.
-  claim if (old self).is_mid_run() {
-    identical(self, Venue { ..old self, leavers: old @leavers + [name] })
+  claim if old @run is some(run) {
+    identical(self, Venue { ..old self, run: Run { ..run, leavers: run.leavers + [name] } })
   } else {
-    any Meadow.leave(_, who, _) returned news { who == name and news == (result else @held_news) }
+    any Meadow.leave(_, who, _) returned news { who == name and news == (result else @held_news()) }
   }
 
-  if @is_mid_run() {
-    @leavers.push(name)
+  if edit @run is some(run) {
+    run.leavers.push(name)
     return none
   }
 
   news = @meadow.leave(name, now)
   if @meadow.is_mid_run() {
-    @held_news = news
-    @is_own_run = false
+    @run = Run { news }
     return none
   }
 
@@ -180,20 +189,22 @@ pub fn Venue.ride(edit self, choice: Choice, now: MonotonicTime) -> Text? {
 
   // Nothing that was held is lost, and this turn's news comes next.
   claim any Meadow.ride(_, _, at) returned news {
-    at == now and (result else @held_news).starts_with(old @held_news + news)
+    at == now and (result else @held_news()).starts_with((old self).held_news() + news)
   }
 
-  @held_news += @meadow.ride(choice, now)
+  var run = @run.take() else panic("a computer rider moves only in a run")
+  run.news += @meadow.ride(choice, now)
 
-  // Each leaver's going may begin another run.
+  // Each leaver's going may give a computer rider the move again.
   while not @meadow.is_mid_run() {
-    if @leavers.is_empty() {
-      if not @is_own_run { @commands.count(@held_news, now) }
-      return replace(edit @held_news, "")
+    if run.leavers.is_empty() {
+      if not run.is_own { @commands.count(run.news, now) }
+      return run.news
     }
 
-    @held_news += @meadow.leave(@leavers.remove(0), now)
+    run.news += @meadow.leave(run.leavers.remove(0), now)
   }
 
+  @run = run
   none
 }
