@@ -5,7 +5,7 @@ import tasks
 import ./command { Action, Name, Seat }
 import ./computer { Choice, Turn }
 import ./field { FieldNumber }
-import ./venue { Venue }
+import ./venue { Delivery, Venue }
 
 pub const max_outbox_size = 64 << 10  // A player who falls further behind is disconnected.
 const output_added = tasks.Notify.new()
@@ -77,25 +77,16 @@ pub fn State.line_up(edit self, meadow: Name, delay: Duration) -> Duration {
 pub fn State.act(edit self, edit tx: Tx, seat: Seat, action: Action) {
   // The meadow's reply reaches just those whom it's for.
   claim Venue.act.calls.size == 1
-  claim every Venue.act(_, name, done, _, _) returned reply {
-    name == seat.name and done == action and every listener: Seat {
-      match reply {
-        some(:to_player(text)) if listener == seat => @has_told(old self, listener, text)
-        some(:to_everyone(text)) if listener.meadow == seat.meadow =>
-          @has_told(old self, listener, text)
-        else => @outboxes.get(listener) == (old @outboxes).get(listener)
-      }
-    }
+  claim every Venue.act(_, name, done, _, _) returned delivery {
+    name == seat.name and done == action and @has_delivered(old self, seat.meadow, delivery)
   }
 
   claim @is_same_outside(old self, seat.meadow)
 
   fresh_field = FieldNumber(Random.below(field.field_count))
-  match @venues.at_to_edit(seat.meadow).act(seat.name, action, fresh_field, Clock.monotonic()) {
-    some(:to_player(text)) => @tell(edit tx, seat, text)
-    some(:to_everyone(text)) => @tell_everyone(edit tx, seat.meadow, text)
-    none => begin_run(edit @runs, edit tx, seat.meadow)
-  }
+  delivery = @venues.at_to_edit(seat.meadow).act(seat.name, action, fresh_field, Clock.monotonic())
+  track_run(edit @runs, edit tx, seat.meadow, delivery)
+  @deliver(edit tx, seat.meadow, delivery)
 }
 
 pub fn State.leave(edit self, edit tx: Tx, seat: Seat) {
@@ -104,9 +95,9 @@ pub fn State.leave(edit self, edit tx: Tx, seat: Seat) {
     @outboxes.has(other) == (other != seat and (old @outboxes).has(other))
   }
 
-  claim every Venue.leave(_, _, _) returned ready {
+  claim every Venue.leave(_, _, _) returned delivery {
     every other: Seat {
-      if ready is some(news) and other.meadow == seat.meadow and other != seat {
+      if delivery is :to_everyone(news) and other.meadow == seat.meadow and other != seat {
         @has_told(old self, other, news)
       }
     }
@@ -125,17 +116,18 @@ pub fn State.leave(edit self, edit tx: Tx, seat: Seat) {
     return end_run(edit @runs, edit tx, seat.meadow)
   }
 
-  ready = @venues.at_to_edit(seat.meadow).leave(seat.name, Clock.monotonic())
-  prove @venues.get(seat.meadow) is some(venue)
-    and venue.is_mid_run() == (ready is none)
-    and every name in people { name == seat.name or venue.has_person(name) }
-  prove every other: Text {
-    other == seat.meadow or identical(@venues.get(other), (old @venues).get(other))
-  }
+  delivery = @venues.at_to_edit(seat.meadow).leave(seat.name, Clock.monotonic())
+  track_run(edit @runs, edit tx, seat.meadow, delivery)
+  @deliver(edit tx, seat.meadow, delivery)
+}
 
-  match ready {
-    some(news) => @tell_everyone(edit tx, seat.meadow, news)
-    none => begin_run(edit @runs, edit tx, seat.meadow)
+// Keeps a meadow on the list of runs for as long as its news is held. This isn't part of `deliver`,
+// because the state's claims have to be true again before any of its methods is called.
+fn track_run(edit runs: Table<Text, ()>, edit tx: Tx, meadow: Name, delivery: Delivery) {
+  match (runs.has(meadow), delivery is :held_for_run) {
+    (false, true) => begin_run(edit runs, edit tx, meadow)
+    (true, false) => end_run(edit runs, edit tx, meadow)
+    (false, false) | (true, true) => {}
   }
 }
 
@@ -155,23 +147,14 @@ pub fn State.computer_turn(self, meadow: Str) -> Turn? { (try @venues.get(meadow
 
 pub fn State.ride(edit self, edit tx: Tx, meadow: Name, choice: Choice) {
   // The news of a run reaches everyone in its meadow.
-  claim every Venue.ride(_, _, _) returned ready {
-    every seat: Seat {
-      if ready is some(news) and seat.meadow == meadow {
-        @has_told(old self, seat, news)
-      } else {
-        @outboxes.get(seat) == (old @outboxes).get(seat)
-      }
-    }
-  }
-
+  claim every Venue.ride(_, _, _) returned delivery { @has_delivered(old self, meadow, delivery) }
   claim @is_same_outside(old self, meadow)
 
   // While the rider was thinking, its people may have gone, and others taken the meadow's name.
   if @computer_turn(meadow) != choice.turn { return }
-  news = @venues.at_to_edit(meadow).ride(choice, Clock.monotonic()) else return
-  end_run(edit @runs, edit tx, meadow)
-  @tell_everyone(edit tx, meadow, news)
+  delivery = @venues.at_to_edit(meadow).ride(choice, Clock.monotonic())
+  track_run(edit @runs, edit tx, meadow, delivery)
+  @deliver(edit tx, meadow, delivery)
 }
 
 pub fn State.is_mid_run(self, meadow: Name) -> Bool { @runs.has(meadow) }
@@ -206,6 +189,25 @@ spec fn Outbox.has_added(self, before: Outbox, text: Str) -> Bool {
 spec fn State.has_told(self, before: State, seat: Seat, text: Str) -> Bool {
   earlier = before.outboxes.get(seat) else return not @outboxes.has(seat)
   @outboxes.get(seat) is some(outbox) and outbox.has_added(earlier, text)
+}
+
+// Just those whom it's for have been told.
+spec fn State.has_delivered(self, before: State, meadow: Name, delivery: Delivery) -> Bool {
+  every seat: Seat {
+    match delivery {
+      :to_player(name, text) if seat == Seat { meadow, name } => @has_told(before, seat, text)
+      :to_everyone(text) if seat.meadow == meadow => @has_told(before, seat, text)
+      else => @outboxes.get(seat) == before.outboxes.get(seat)
+    }
+  }
+}
+
+fn State.deliver(edit self, edit tx: Tx, meadow: Name, delivery: Delivery) {
+  match delivery {
+    :to_player(name, text) => @tell(edit tx, Seat { meadow, name }, text)
+    :to_everyone(text) => @tell_everyone(edit tx, meadow, text)
+    :held_for_run => {}
+  }
 }
 
 fn State.tell(edit self, edit tx: Tx, seat: Seat, text: Str) {

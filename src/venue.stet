@@ -4,7 +4,7 @@
 import ./command { Action, Name }
 import ./computer { Choice, Turn }
 import ./field { FieldNumber }
-import ./meadow { Meadow, Reply }
+import ./meadow { Meadow }
 import ./pace { Pace }
 import ./refusal { Refusal }
 
@@ -37,6 +37,12 @@ pub type Venue {
   // No news is kept back, and no seat kept taken, once a run has ended.
   claim (@run is not none) == @meadow.is_mid_run()
 
+// What's to be sent after a command, a departure or a computer turn.
+pub type Delivery =
+  | to_player(Name, Text)
+  | to_everyone(Text)
+  | held_for_run  // A run is under way, and the turn that ends it will deliver all of its news.
+
 // Nothing has changed, and the caller should ask again once the run has ended or the time has
 // passed.
 pub type NotYet = mid_run | too_soon(Duration)
@@ -51,10 +57,6 @@ pub fn Venue.new(now: MonotonicTime) -> Venue {
 }
 
 pub fn Venue.is_mid_run(self) -> Bool { @run is not none }
-
-spec fn Venue.held_news(self) -> Str {
-  if @run is some(run) { run.news } else { "" }
-}
 
 fn Venue.has_hung_up(self, name: Name) -> Bool { @run is some(run) and run.leavers.has(name) }
 
@@ -106,14 +108,26 @@ pub fn Venue.line_up(edit self, delay: Duration, now: MonotonicTime) -> Duration
 
 pub fn Venue.welcome(self) -> Text { @meadow.welcome() }
 
-// Returns none if the action began a run.
+spec fn Venue.held_news(self) -> Str {
+  if @run is some(run) { run.news } else { "" }
+}
+
+// What everyone is told, whether that's now or when the run ends.
+spec fn Venue.news_for_everyone(self, delivery: Delivery) -> Str? {
+  match delivery {
+    :to_player(_, _) => none
+    :to_everyone(news) => news
+    :held_for_run => @held_news()
+  }
+}
+
 pub fn Venue.act(
   edit self,
   name: Name,
   action: Action,
   fresh_field: FieldNumber,
   now: MonotonicTime,
-) -> Reply? {
+) -> Delivery {
   // A command waits only for a run, or for the news of other commands if anyone else is here.
   claim fails
     == ((old self).is_mid_run()
@@ -123,13 +137,14 @@ pub fn Venue.act(
 
   // The meadow's reply is passed on as it is, unless it's held for the end of a run.
   claim if succeeds {
-    Meadow.act.calls.size == 1 and (result is none) == @is_mid_run()
+    Meadow.act.calls.size == 1 and (result is :held_for_run) == @is_mid_run()
   }
 
   claim every Meadow.act(_, who, done, _, at) returned reply {
-    succeeds
-      and (who, done, at) == (name, action, now)
-      and reply == (result else :to_everyone(@held_news()))
+    succeeds and (who, done, at) == (name, action, now) and match reply {
+      :to_player(text) => result == :to_player(name, text)
+      :to_everyone(news) => @news_for_everyone(result) == news
+    }
   }
 
   if @is_mid_run() { fail NotYet.mid_run }
@@ -138,21 +153,22 @@ pub fn Venue.act(
   is_alone = @people().size <= 1
   if not is_alone and @commands.delay(now) is some(delay) { fail NotYet.too_soon(delay) }
 
-  reply = @meadow.act(name, action, fresh_field, now)
-  :to_everyone(news) = reply else return reply
-  if @meadow.is_mid_run() {
-    @run = Run { news, is_own: is_alone }
-    return none
+  match @meadow.act(name, action, fresh_field, now) {
+    :to_player(text) => :to_player(name, text)
+    :to_everyone(news) if @meadow.is_mid_run() => {
+      @run = Run { news, is_own: is_alone }
+      :held_for_run
+    }
+    :to_everyone(news) => {
+      if not is_alone { @commands.count(news, now) }
+      :to_everyone(news)
+    }
   }
-
-  if not is_alone { @commands.count(news, now) }
-  reply
 }
 
-// Returns the news for those who remain, or none if there's a run to finish first. A departure
-// can't wait for its pace, but the next arrival does.
-pub fn Venue.leave(edit self, name: Name, now: MonotonicTime) -> Text? {
-  claim (result is none) == @is_mid_run()
+// A departure can't wait for its pace, but the next arrival does.
+pub fn Venue.leave(edit self, name: Name, now: MonotonicTime) -> Delivery {
+  claim (result is :held_for_run) == @is_mid_run()
   claim every anyone: Name {
     @has_person(anyone) == (anyone != name and (old self).has_person(anyone))
   }
@@ -163,33 +179,35 @@ pub fn Venue.leave(edit self, name: Name, now: MonotonicTime) -> Text? {
   claim if old @run is some(run) {
     identical(self, Venue { ..old self, run: Run { ..run, leavers: run.leavers + [name] } })
   } else {
-    any Meadow.leave(_, who, _) returned news { who == name and news == (result else @held_news()) }
+    any Meadow.leave(_, who, _) returned news { who == name and @news_for_everyone(result) == news }
   }
 
   if edit @run is some(run) {
     run.leavers.push(name)
-    return none
+    return :held_for_run
   }
 
   news = @meadow.leave(name, now)
   if @meadow.is_mid_run() {
     @run = Run { news }
-    return none
+    return :held_for_run
   }
 
   @visits.count(news, now)
-  news
+  :to_everyone(news)
 }
 
-// Plays one computer turn. Returns the news of the whole run, or none if it goes on.
-pub fn Venue.ride(edit self, choice: Choice, now: MonotonicTime) -> Text? {
+// Plays one computer turn.
+pub fn Venue.ride(edit self, choice: Choice, now: MonotonicTime) -> Delivery {
   proved require @computer_turn() == choice.turn
-  claim (result is none) == @is_mid_run()
+  claim (result is :held_for_run) == @is_mid_run()
   claim every anyone: Name { @has_person(anyone) == (old self).has_person(anyone) }
 
   // Nothing that was held is lost, and this turn's news comes next.
   claim any Meadow.ride(_, _, at) returned news {
-    at == now and (result else @held_news()).starts_with((old self).held_news() + news)
+    at == now
+      and @news_for_everyone(result) is some(all)
+      and all.starts_with((old self).held_news() + news)
   }
 
   var run = @run.take() else panic("a computer rider moves only in a run")
@@ -199,12 +217,12 @@ pub fn Venue.ride(edit self, choice: Choice, now: MonotonicTime) -> Text? {
   while not @meadow.is_mid_run() {
     if run.leavers.is_empty() {
       if not run.is_own { @commands.count(run.news, now) }
-      return run.news
+      return :to_everyone(run.news)
     }
 
     run.news += @meadow.leave(run.leavers.remove(0), now)
   }
 
   @run = run
-  none
+  :held_for_run
 }

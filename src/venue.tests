@@ -26,6 +26,11 @@ fn Model.announce(edit self, news: Str, now: MonotonicTime) {
   while @meadow.computer_turn() is some(turn) { @news += @meadow.ride(turn.choose(), now) }
 }
 
+// What everyone is told at once.
+fn Delivery.news(self) -> Text {
+  if self is :to_everyone(news) { news } else { "" }
+}
+
 test "however slow computer riders are, players are told just what instant ones would tell" (
   steps: Steps,
 ) {
@@ -46,7 +51,7 @@ test "however slow computer riders are, players are told just what instant ones 
       :computer(minutes) => {
         now = now + 1m * Int(minutes)
         if venue.computer_turn() is some(turn) {
-          told += venue.ride(turn.choose(), now) else ""
+          told += venue.ride(turn.choose(), now).news()
         } else {
           model_now = model_now + 1m * Int(minutes)
         }
@@ -59,7 +64,7 @@ test "however slow computer riders are, players are told just what instant ones 
         if venue.people().has(name) == (deed is :come) { continue }
         if deed is :go {
           if venue.people().size == 1 { continue }
-          told += venue.leave(name, now) else ""
+          told += venue.leave(name, now).news()
           model.announce(model.meadow.leave(name, model_now), model_now)
         } else if venue.is_mid_run() {
           expect venue.join(name, now) fails NotYet.mid_run
@@ -68,11 +73,16 @@ test "however slow computer riders are, players are told just what instant ones 
           told += venue.join(name, now)
           model.announce(model.meadow.join(name), model_now)
         } else {
-          reply = venue.act(name, action_of(deed), 0, now)
+          delivery = venue.act(name, action_of(deed), 0, now)
           expected = model.meadow.act(name, action_of(deed), 0, model_now)
           if expected is :to_everyone(news) { model.announce(news, model_now) }
-          expect reply is none or reply == expected
-          if reply is some(:to_everyone(news)) { told += news }
+          match delivery {
+            :to_player(listener, text) => expect listener == name and expected == :to_player(text)
+            :to_everyone(news) => expect expected == :to_everyone(news)
+            :held_for_run => {}
+          }
+
+          told += delivery.news()
         }
       }
     }
@@ -80,7 +90,7 @@ test "however slow computer riders are, players are told just what instant ones 
     expect if venue.is_mid_run() { model.news.starts_with(told) } else { told == model.news }
   }
 
-  while venue.computer_turn() is some(turn) { told += venue.ride(turn.choose(), now) else "" }
+  while venue.computer_turn() is some(turn) { told += venue.ride(turn.choose(), now).news() }
   expect told == model.news and venue.people() == model.meadow.line.people()
 }
 
@@ -91,16 +101,17 @@ test "a rider has a full clock after a slow run, in which a rival hung up" {
   _ = venue.act("ann", :invite("dobbin", :sly), 0, began)
   for name in ["bob", "cat"] { _ = venue.join(Name(name), began) }
   _ = venue.act("ann", :start(7), 0, began)
-  expect venue.act("ann", :play(:plant(Square { column: 0, row: 0 })), 0, began) is none
-  expect venue.leave("cat", began + 1m) is none
+  expect venue.act("ann", :play(:plant(Square { column: 0, row: 0 })), 0, began) is :held_for_run
+  expect venue.leave("cat", began + 1m) is :held_for_run
 
   turn = venue.computer_turn() else panic("it's dobbin's turn")
-  news = venue.ride(turn.choose(), began + 20m) else panic("the run is over")
+  :to_everyone(news) = venue.ride(turn.choose(), began + 20m) else panic("the run is over")
   expect news.starts_with("ann plants a pole at a1.\n")
     and news.ends_with(
       "bob to move.\ncat has left.\ncat's horse retires from the race.\nTurn 3 of 60: bob to move.\n"
     )
-  expect venue.act("ann", :timeout, 0, began + 20m) == :to_player("bob still has 180 seconds.\n")
+  expect venue.act("ann", :timeout, 0, began + 20m)
+    == :to_player("ann", "bob still has 180 seconds.\n")
 }
 
 // Has strangers come and go until one has to wait.
@@ -118,8 +129,7 @@ test "a flood of visits holds up no move, and its newcomers line up until there 
   _ = venue.act("ann", :start(7), 0, now)
   delay = venue.flood_with_visits(now)
   expect 0s < delay < 5ms
-  expect venue.act("ann", :play(:plant(Square { column: 0, row: 0 })), 0, now)
-    is some(:to_everyone(_))
+  expect venue.act("ann", :play(:plant(Square { column: 0, row: 0 })), 0, now) is :to_everyone(_)
 
   for place in 0..600 { expect venue.line_up(delay, now) == delay + 5ms * place }
   expect venue.line_up(delay, now) fails Refusal.crowded
@@ -139,5 +149,5 @@ test "someone who is alone never waits, and leaves no wait behind for a newcomer
   }
 
   _ = venue.join("bob", now)
-  expect venue.act("bob", :dismiss("dobbin"), 0, now) is some(:to_everyone(_))
+  expect venue.act("bob", :dismiss("dobbin"), 0, now) is :to_everyone(_)
 }
