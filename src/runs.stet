@@ -11,14 +11,14 @@ pub fn play_all() {
   while not tasks.is_canceled()
       and state.run_began.wait_until(forever, () => not meadows_mid_run().is_empty()) {
     _ = tasks.map(meadows_mid_run(), max_tasks: cores.count(), meadow => {
-      tasks.isolated(() => play_turn(Name(meadow))) catch stop {
+      tasks.isolated(() => play_turn(meadow)) catch stop {
         Log.line("a computer turn was stopped, and will be tried again: {stop}")
       }
     })
   }
 }
 
-fn meadows_mid_run() -> List<Text> { shared_state.read(Shared, all => all.meadows_mid_run()) }
+fn meadows_mid_run() -> List<Name> { shared_state.read(Shared, all => all.meadows_mid_run()) }
 
 fn play_turn(meadow: Name) {
   turn = shared_state.read(Shared, all => all.computer_turn(meadow)) else return

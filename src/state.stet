@@ -18,12 +18,12 @@ pub data Outbox { text: Text = "", is_last: Bool = false }
 pub shared port Shared = SharedState<State>
 
 pub type State {
-  venues: Table<Text, Venue> = Table(),
+  venues: Table<Name, Venue> = Table(),
   outboxes: Table<Seat, Outbox> = Table(),
-  runs: Table<Text, ()> = Table(),  // the meadows that have a computer rider to move
+  runs: Table<Name, ()> = Table(),  // the meadows that have a computer rider to move
 }
   // A meadow, and its last race, is kept only while a person is in it.
-  claim every name: Text {
+  claim every name: Name {
     if @venues.get(name) is some(venue) {
       any person: Name { venue.has_person(person) }
     }
@@ -35,7 +35,7 @@ pub type State {
   }
 
   // No computer rider's turn is forgotten.
-  claim every name: Text {
+  claim every name: Name {
     @runs.has(name) == (@venues.get(name) is some(venue) and venue.is_mid_run())
   }
 
@@ -49,7 +49,7 @@ pub fn new() -> SharedState<State> { shared_state.new(State {}, State.visit_tabl
 
 // Nothing has changed, or been said, outside this meadow.
 spec fn State.is_same_outside(self, before: State, meadow: Name) -> Bool {
-  (every other: Text {
+  (every other: Name {
     other == meadow or identical(@venues.get(other), before.venues.get(other))
   })
     and every seat: Seat {
@@ -70,8 +70,8 @@ pub fn State.join(edit self, edit tx: Tx, seat: Seat) {
 }
 
 // For a newcomer whose `join` has just come too soon, so the meadow is there.
-pub fn State.line_up(edit self, meadow: Name, delay: Duration) -> Duration {
-  @venues.at_to_edit(meadow).line_up(delay, Clock.monotonic())
+pub fn State.book_retry(edit self, meadow: Name, delay: Duration) -> Duration {
+  @venues.at_to_edit(meadow).book_retry(delay, Clock.monotonic())
 }
 
 pub fn State.act(edit self, edit tx: Tx, seat: Seat, action: Action) {
@@ -123,7 +123,7 @@ pub fn State.leave(edit self, edit tx: Tx, seat: Seat) {
 
 // Keeps a meadow on the list of runs for as long as its news is held. This isn't part of `deliver`,
 // because the state's claims have to be true again before any of its methods is called.
-fn track_run(edit runs: Table<Text, ()>, edit tx: Tx, meadow: Name, delivery: Delivery) {
+fn track_run(edit runs: Table<Name, ()>, edit tx: Tx, meadow: Name, delivery: Delivery) {
   match (runs.has(meadow), delivery is :held_for_run) {
     (false, true) => begin_run(edit runs, edit tx, meadow)
     (true, false) => end_run(edit runs, edit tx, meadow)
@@ -131,19 +131,21 @@ fn track_run(edit runs: Table<Text, ()>, edit tx: Tx, meadow: Name, delivery: De
   }
 }
 
-fn begin_run(edit runs: Table<Text, ()>, edit tx: Tx, meadow: Name) {
+fn begin_run(edit runs: Table<Name, ()>, edit tx: Tx, meadow: Name) {
   runs.put(meadow, ())
   tx.wake_all(run_began)
 }
 
-fn end_run(edit runs: Table<Text, ()>, edit tx: Tx, meadow: Name) {
+fn end_run(edit runs: Table<Name, ()>, edit tx: Tx, meadow: Name) {
   runs.remove(meadow)
   tx.wake_all(run_end_signal(meadow))
 }
 
-pub fn State.meadows_mid_run(self) -> List<Text> { @runs.keys() }
+pub fn State.meadows_mid_run(self) -> List<Name> { @runs.keys() }
 
-pub fn State.computer_turn(self, meadow: Str) -> Turn? { (try @venues.get(meadow)).computer_turn() }
+pub fn State.computer_turn(self, meadow: Name) -> Turn? {
+  (try @venues.get(meadow)).computer_turn()
+}
 
 pub fn State.ride(edit self, edit tx: Tx, meadow: Name, choice: Choice) {
   // The news of a run reaches everyone in its meadow.

@@ -93,7 +93,7 @@ fn wait_to_join(edit connection: listener.Connection, meadow: Name, reason: NotY
       )
     }
     :too_soon(delay) => {
-      wait = shared_state.change(Shared, (all, _) => all.line_up(meadow, delay))
+      wait = shared_state.change(Shared, (all, _) => all.book_retry(meadow, delay))
       connection.flush()
       if tasks.sleep(wait) is not :woke { fail listener.EndReason.draining }
     }

@@ -97,7 +97,7 @@ pub fn Venue.join(edit self, name: Name, now: MonotonicTime) -> Text {
 }
 
 // Returns how long a newcomer who came too soon should wait, behind those who are waiting already.
-pub fn Venue.line_up(edit self, delay: Duration, now: MonotonicTime) -> Duration {
+pub fn Venue.book_retry(edit self, delay: Duration, now: MonotonicTime) -> Duration {
   claim identical(self, Venue { ..old self, next_retry: @next_retry })
 
   wait = max(delay, @next_retry - now)

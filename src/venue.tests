@@ -122,7 +122,7 @@ fn Venue.flood_with_visits(edit self, now: MonotonicTime) -> Duration {
   }
 }
 
-test "a flood of visits holds up no move, and its newcomers line up until there are too many" {
+test "a flood of visits holds up no move, and its newcomers book retries until there are too many" {
   now = Clock.monotonic()
   var venue = Venue(now)
   for name in ["ann", "bob"] { _ = venue.join(Name(name), now) }
@@ -131,8 +131,8 @@ test "a flood of visits holds up no move, and its newcomers line up until there 
   expect 0s < delay < 5ms
   expect venue.act("ann", :play(:plant(Square { column: 0, row: 0 })), 0, now) is :to_everyone(_)
 
-  for place in 0..600 { expect venue.line_up(delay, now) == delay + 5ms * place }
-  expect venue.line_up(delay, now) fails Refusal.crowded
+  for place in 0..600 { expect venue.book_retry(delay, now) == delay + 5ms * place }
+  expect venue.book_retry(delay, now) fails Refusal.crowded
   expect venue.join("cy", now + delay).starts_with("cy has joined.")
 }
 
