@@ -4,7 +4,7 @@ import shared_state
 import tasks
 import server/config
 import server/listener
-import ./command { Command, Name, Seat }
+import ./command { Action, Command, Name, Seat }
 import ./computer
 import ./refusal { Refusal }
 import ./state { Shared }
@@ -24,6 +24,9 @@ const greeting = "HORSES THAT ONLY CIRCLE\nType join NAME to play, or help for t
 const farewell = "Goodbye.\n"
 const server_full = "The server is full. Try again later.\n"
 
+// The player has been sent the last of their outbox, which ends with a goodbye.
+type TooFarBehind {}
+
 // Dropping this frees the seat, however the connection ends.
 unique type Player { seat: Seat } cleanup leave(seat)
 
@@ -38,7 +41,7 @@ pub fn handle_connection(edit connection: listener.Connection) {
 
   connection.send(greeting)
   player = admit(edit connection) else return
-  serve_player(edit connection, player.seat)
+  serve_player(edit connection, player.seat) catch TooFarBehind(_) {}
 }
 
 // Talks to a visitor until they've joined a meadow. Returns none if the connection should end.
@@ -101,38 +104,53 @@ fn wait_to_join(edit connection: listener.Connection, meadow: Name, reason: NotY
 }
 
 fn serve_player(edit connection: listener.Connection, seat: Seat) {
-  var next_line: List<u8>? = none  // read, but not yet carried out
+  loop {
+    line = next_line(edit connection, seat)
+    match understand(edit connection, line) else continue {
+      :join(_) => connection.send(Refusal.already_joined.words())
+      :act(action) => act(edit connection, seat, action)
+      :help => connection.send(command.help)
+      :quit => return connection.send(farewell)
+    }
+  }
+}
+
+// Sends news as it comes, until the player has typed a line.
+fn next_line(edit connection: listener.Connection, seat: Seat) -> List<u8> {
+  loop {
+    catch_up(edit connection, seat)
+    line = connection.read_line_or(max_line_size, state.output_signal(seat), () => has_news(seat))
+      else continue
+
+    // Even `help` and `quit` are answered after any news, or any run, that came before them.
+    catch_up(edit connection, seat)
+    return line
+  }
+}
+
+// Tries the action until the meadow is ready for it. Its reply comes through the outbox.
+fn act(edit connection: listener.Connection, seat: Seat, action: Action) {
+  loop {
+    shared_state.change(Shared, (all, tx) => all.act(edit tx, seat, action)) catch NotYet(reason) {
+      if reason is :too_soon(delay) { wait_for_news(edit connection, seat, delay) }
+      catch_up(edit connection, seat)
+      continue
+    }
+
+    return
+  }
+}
+
+// Sends the player's news. If a run is under way, this waits for it to end and sends its news too.
+fn catch_up(edit connection: listener.Connection, seat: Seat) {
   loop {
     (outbox, is_mid_run) =
       shared_state.change(Shared, (all, _) => (all.take_output(seat), all.is_mid_run(seat.meadow)))
     connection.send(outbox.text)
-    if outbox.is_last { return }
+    if outbox.is_last { fail TooFarBehind {} }
     connection.mark_idle()
-
-    // Even `help` and `quit` are answered after the news of a run, which comes when it ends.
-    if is_mid_run {
-      wait_for_news(edit connection, seat, forever)
-      continue
-    }
-
-    line = next_line.take() else {
-      next_line =
-        connection.read_line_or(max_line_size, state.output_signal(seat), () => has_news(seat))
-      continue
-    }
-
-    match understand(edit connection, line) else continue {
-      :join(_) => connection.send(Refusal.already_joined.words())
-      :act(action) => shared_state.change(
-        Shared,
-        (all, tx) => all.act(edit tx, seat, action),
-      ) catch NotYet(reason) {
-        next_line = line
-        if reason is :too_soon(delay) { wait_for_news(edit connection, seat, delay) }
-      }
-      :help => connection.send(command.help)
-      :quit => return connection.send(farewell)
-    }
+    if not is_mid_run { return }
+    wait_for_news(edit connection, seat, forever)
   }
 }
 
