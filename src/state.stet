@@ -205,6 +205,9 @@ spec fn State.has_delivered(self, before: State, meadow: Name, delivery: Deliver
 }
 
 fn State.deliver(edit self, edit tx: Tx, meadow: Name, delivery: Delivery) {
+  claim identical(@venues, old @venues) and identical(@runs, old @runs)
+  claim @has_delivered(old self, meadow, delivery)
+
   match delivery {
     :to_player(name, text) => @tell(edit tx, Seat { meadow, name }, text)
     :to_everyone(text) => @tell_everyone(edit tx, meadow, text)
