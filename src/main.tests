@@ -78,6 +78,10 @@ pub fn moves_in(news: Str) -> List<Text> {
     .map(line => "{line}")
 }
 
+// The race ends in these words, and nobody is told that it's their turn.
 pub fn ends_race(news: Str, ending: Str) -> Bool {
   news.ends_with("\n{ending}\nType start for a new race.\n") and not news.contains(" to move.")
 }
+
+// What's left of several turns' news, after the last line that says whose turn it is.
+pub fn last_report(news: Str) -> Text { news.split_text(" to move.\n").list().last() else news }

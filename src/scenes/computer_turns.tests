@@ -1,7 +1,8 @@
 // How computer riders move, and how a run of their turns is reported.
 import server/scenarios { close, wait }
 import ../main {
-  ends_race, gather, moves_in, no_move, race_against, receive, send, send_at_once, with_server,
+  ends_race, gather, last_report, moves_in, no_move, race_against, receive, send, send_at_once,
+  with_server,
 }
 
 const steady_five = ["s1 steady", "s2 steady", "s3 steady", "s4 steady", "s5 steady"]
@@ -72,7 +73,7 @@ test "a computer rider wins at nightfall, and the result outlasts it" with scena
     _ = race_against(["dobbin"], 4)
     news = send("ann", "retire\n")
     ending = "Night falls after 60 turns. dobbin's horse is nearest the hills. dobbin wins!"
-    expect moves_in(news).size == 60 and news.ends_with("{ending}\nType start for a new race.\n")
+    expect moves_in(news).size == 60 and ends_race(last_report(news), ending)
     expect send("ann", "dismiss dobbin\n") == "ann dismisses dobbin. Players: ann.\n"
     expect ends_race(send("ann", "look\n"), ending)
   })
@@ -83,9 +84,8 @@ test "every turn of five sly riders is told" with scenarios {
     _ = race_against(["a sly", "b sly", "c sly", "d sly", "e sly"], 7)
     news = send("ann", "retire\n")
     expect moves_in(news).size == 38 and news.count("\n@") == 38 * 5 and picture_count(news) == 1
-    expect news.ends_with(
-      "A dead heat after 38 turns! b and c reach the hills together.\nType start for a new race.\n"
-    )
+    ending = "A dead heat after 38 turns! b and c reach the hills together."
+    expect ends_race(last_report(news), ending)
   })
 }
 
@@ -161,10 +161,8 @@ test "computer riders don't end a race until its last person has moved or gone o
     (line, turns) = each(("plant o1\n", 8), ("retire\n", 7))
     news = send("ann", line)
     expect moves_in(news).filter(move => move.starts_with("s")) == steady_plants(["b21", "a33"])
-    expect news.ends_with(
-      "A dead heat after {turns} turns! s2 and s3 reach the hills together.\n"
-        + "Type start for a new race.\n"
-    )
+    ending = "A dead heat after {turns} turns! s2 and s3 reach the hills together."
+    expect ends_race(last_report(news), ending)
   })
 }
 
@@ -184,7 +182,7 @@ test "once every person has moved, a computer rider takes a win at once" with sc
     _ = race_against(steady_five, 1)
     news = send("ann", "plant a16\n")
     expect moves_in(news)[1..] == steady_plants(["a21"])
-    expect news.contains("\ns1's horse reaches the hills after 2 turns. s1 wins!\n")
+    expect ends_race(last_report(news), "s1's horse reaches the hills after 2 turns. s1 wins!")
     expect send("ann", "undo\n") == no_move
   })
 }

@@ -28,32 +28,24 @@ test "a visitor can make a typo, read the rules and quit without joining" with s
   })
 }
 
-test "help tells of nightfall, both waits and the silent hour" with scenarios {
+test "help tells of nightfall, both waits, the silent hour, computer riders and undo"
+    with scenarios {
   with_server(() => {
     help = send("visitor", "help\n")
-    for rule in ["Night falls after 60 turns", "3 minutes", "15 minutes", "an hour"] {
-      expect help.contains(rule)
-    }
-  })
-}
-
-test "help tells of computer riders, as does the welcome to an empty meadow" with scenarios {
-  with_server(() => {
-    help = send("ann", "help\n")
-    for words in ["invite NAME [STYLE]", "dismiss NAME", "gentle", "steady", "sly"] {
+    for words in [
+      "Night falls after 60 turns",
+      "3 minutes",
+      "15 minutes",
+      "an hour",
+      "invite NAME [STYLE]",
+      "dismiss NAME",
+      "gentle",
+      "steady",
+      "sly",
+      "take back your latest move, once in a race\n",
+    ] {
       expect help.contains(words)
     }
-
-    expect send("ann", "join ann\n")
-      == "ann has joined. Players: ann.\nTo invite a computer rival, type invite NAME.\n"
-        + "Type start when everyone is here, or to practice alone.\n"
-    expect not send("bob", "join bob\n").contains("invite")
-  })
-}
-
-test "help tells of undo" with scenarios {
-  with_server(() => {
-    expect send("visitor", "help\n").contains("take back your latest move, once in a race\n")
   })
 }
 

@@ -4,6 +4,16 @@ import ../main { gather, receive, send, send_at_once, with_server }
 
 const name_taken = "Someone in that meadow has that name. Choose another.\n"
 
+test "only the welcome to an empty meadow tells of computer riders" with scenarios {
+  with_server(() => {
+    _ = receive("ann")
+    expect send("ann", "join ann\n")
+      == "ann has joined. Players: ann.\nTo invite a computer rival, type invite NAME.\n"
+        + "Type start when everyone is here, or to practice alone.\n"
+    expect not send("bob", "join bob\n").contains("invite")
+  })
+}
+
 test "everyone hears who is invited and dismissed, and every list shows styles" with scenarios {
   with_server(() => {
     gather(["ann"])

@@ -1,7 +1,7 @@
 // Joining a meadow, and leaving it.
 import tasks
 import server/scenarios { close }
-import ../main { gather, receive, send, start_race, with_server }
+import ../main { ends_race, gather, receive, send, start_race, watching, with_server }
 
 test "players hear who comes and goes, but only in their own meadow" with scenarios {
   with_server(() => {
@@ -67,7 +67,7 @@ test "a rider who disconnects is out, and whoever takes the name only watches" w
     expect receive("bob")
       == "ann has left.\nann's horse retires from the race.\nTurn 1 of 60: bob to move.\n"
     gather(["ann"])
-    expect send("ann", "plant a1\n") == "You're watching this race, and will ride in the next.\n"
-    expect send("bob", "retire\n").contains("Every horse has retired, and nobody wins.\n")
+    expect send("ann", "plant a1\n") == watching
+    expect ends_race(send("bob", "retire\n"), "Every horse has retired, and nobody wins.")
   })
 }

@@ -1,7 +1,8 @@
 // How a race ends at its 60th turn.
 import server/scenarios { wait }
 import ../main {
-  ends_race, gather, mark_time, put_bob_ahead, receive, send, send_at_once, start_race, with_server,
+  ends_race, gather, last_report, mark_time, put_bob_ahead, receive, send, send_at_once, start_race,
+  with_server,
 }
 
 test "the horse furthest east wins at nightfall, and the result outlasts its rider" with scenarios {
@@ -80,9 +81,7 @@ test "a horse that reaches the hills in the 60th turn wins before nightfall" wit
     _ = mark_time(["ann"], 56)
     news = send("ann", "plant b13\nplant d17\nplant d32\nplant e28\n")
     expect news.contains(" to c34.\n") and not news.contains("Night")
-    expect news.ends_with(
-      "ann's horse reaches the hills after 60 turns. ann wins!\nType start for a new race.\n"
-    )
+    expect ends_race(last_report(news), "ann's horse reaches the hills after 60 turns. ann wins!")
   })
 }
 

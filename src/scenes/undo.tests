@@ -1,8 +1,8 @@
 // Taking back a move.
 import server/scenarios { wait, write_bytes }
 import ../main {
-  ends_race, gather, mark_time, moves_in, no_move, put_bob_ahead, race_against, receive, send,
-  send_at_once, start_race, with_server,
+  ends_race, gather, last_report, mark_time, moves_in, no_move, put_bob_ahead, race_against,
+  receive, send, send_at_once, start_race, with_server,
 }
 
 const undo_used = "You have already taken back a move in this race.\n"
@@ -19,8 +19,8 @@ test "an undo takes back a slip, which then costs no turn" with scenarios {
     _ = send("ann", "plant b1\n")
     expect send("ann", "undo\n") == "ann takes back a move.\n{view}"
     expect view.ends_with("@1 ann is on h3.\nTurn 1 of 60: ann to move.\n")
-    expect send("ann", "plant b13\nplant d17\nplant d32\nplant e28\n")
-      .contains("\nann's horse reaches the hills after 4 turns. ann wins!\n")
+    news = send("ann", "plant b13\nplant d17\nplant d32\nplant e28\n")
+    expect ends_race(last_report(news), "ann's horse reaches the hills after 4 turns. ann wins!")
   })
 }
 
