@@ -1,9 +1,5 @@
 import ./field { Field }
-import ./geometry { Square }
-
-fn at(name: Str) -> Square {
-  field.parse_square(name) else panic("there's no square {name}")
-}
+import ./helpers { at }
 
 fn describe_turn(edit game: Race, rider: Str, played: Move) -> Text {
   turn = game.play(rider, played)

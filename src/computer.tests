@@ -1,8 +1,5 @@
 import ./commentary
-
-fn at(name: Str) -> Square {
-  field.parse_square(name) else panic("there's no square {name}")
-}
+import ./helpers { at }
 
 fn take_turn(edit game: Race, style: Style) -> Move {
   move = choose_move(game, style)

@@ -1,5 +1,8 @@
 // The helpers that the tests of each part share, and a test of all the parts together.
-import ./geometry { Square }
+import ./helpers { Who, numbered_move }
+
+// A move is made by whoever's turn it is.
+type Step = come(Who) | go(Who) | start(Who) | retire(Who) | timeout(Who) | move(u16)
 
 fn meadow_of(names: [Str], now: MonotonicTime) -> Meadow {
   var meadow = Meadow(now)
@@ -14,16 +17,11 @@ fn Meadow.finish_run(edit self, now: MonotonicTime) -> Text {
   news
 }
 
-type Who = ann | bob | cat
-type Step = come(Who) | go(Who) | start(Who) | retire(Who) | timeout(Who) | move(u16)
-
 // Plants on the numbered square, or pulls up the pole that's there, for whoever's turn it is.
 fn Meadow.take_turn(edit self, number: Int, now: MonotonicTime) {
   race = @race else return
   rider = Name(race.rider_to_move() else return)
-  square = Square { column: number % field.width, row: number / field.width % field.height }
-  move: Move = if race.poles.has(square) { :pull(square) } else { :plant(square) }
-  _ = @act(rider, :play(move), 0, now)
+  _ = @act(rider, :play(numbered_move(number, race.poles)), 0, now)
   _ = @finish_run(now)
 }
 
@@ -43,10 +41,7 @@ fn Meadow.news_of(edit self, step: Step, now: MonotonicTime) -> Text? {
     :start(who) => (who.name, :start(none))
     :retire(who) => (who.name, :retire)
     :timeout(who) => (who.name, :timeout)
-    :move(number) => {
-      square = Square { column: number % field.width, row: number / field.width % field.height }
-      (try (try @race).rider_to_move(), :play(:plant(square)))
-    }
+    :move(number) => (try (try @race).rider_to_move(), :play(numbered_move(number)))
   }
 
   if not @line.has_player(name) { return none }

@@ -1,8 +1,5 @@
 import ./field { Field }
-
-fn at(name: Str) -> Square {
-  field.parse_square(name) else panic("there's no square {name}")
-}
+import ./helpers { at }
 
 test "a turn is drawn with a completed arc and a blocked one" {
   var race = Race(field.generate(7), ["ann", "bob"])

@@ -1,10 +1,7 @@
 import ./commentary
 import ./computer { Style, choose_move }
+import ./helpers { at, move_on }
 import ./picture
-
-fn at(name: Str) -> Square {
-  field.parse_square(name) else panic("there's no square {name}")
-}
 
 fn Race.places(self) -> List<Text> { @horses.map(horse => field.square_name(horse.square)) }
 
@@ -110,7 +107,7 @@ test "just the horses in the hills are announced, wherever they come in the orde
 fn Race.mark_time(edit self, turn_count: Int) {
   for _ in 0..turn_count {
     rider = @rider_to_move() else panic("the race ended early")
-    _ = @play(rider, if @poles.has(at("o33")) { :pull(at("o33")) } else { :plant(at("o33")) })
+    _ = @play(rider, move_on(at("o33"), @poles))
   }
 }
 

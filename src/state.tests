@@ -1,4 +1,4 @@
-import ./geometry { Square }
+import ./helpers { at }
 
 test "leaving twice, as an interrupted cleanup does, is the same as leaving once" {
   var state = State {}, tx = Tx.for_test()
@@ -42,20 +42,21 @@ test "a run ends with its last person, and a late choice isn't played in the nex
   expect state.computer_turn("glen") == turn
 }
 
-type Who = Int where 0 <= it < 6  // 0 is the reader.
-type Deed = come | go | invite | dismiss | start | retire | move | undo | timeout
-type Flood = List<(Who, Deed)> where it.size <= 8
+type SeatNumber = Int where 0 <= it < 6  // 0 is the reader.
+type Nuisance = come | go | invite | dismiss | start | retire | move | undo | timeout
+type Attempt = (SeatNumber, Nuisance)
+type Flood = List<Attempt> where it.size <= 8
 type Pause = Int where 0 <= it <= 2000  // in microseconds
 
-fn long_seat(who: Who) -> Seat { seat_of(Name("{who}".repeat(16))) }
+fn long_seat(who: SeatNumber) -> Seat { seat_of(Name("{who}".repeat(16))) }
 
 // Whatever is refused or has to wait is just tried again in the flood's next round.
-fn State.attempt(edit self, edit tx: Tx, who: Who, deed: Deed, round: Int) {
+fn State.attempt(edit self, edit tx: Tx, who: SeatNumber, nuisance: Nuisance, round: Int) {
   seat = long_seat(who)
-  if @outboxes.has(seat) == (deed is :come) { return }
-  pole = Square { column: 32, row: 14 }
+  if @outboxes.has(seat) == (nuisance is :come) { return }
+  pole = at("o33")
   guest = Name("c{who}".repeat(8))
-  action: Action = match deed {
+  action: Action = match nuisance {
     :come => return @join(edit tx, seat) catch _ {}
     :go => return if who != 0 { @leave(edit tx, seat) }
     :invite => :invite(guest, :gentle)
@@ -72,19 +73,19 @@ fn State.attempt(edit self, edit tx: Tx, who: Who, deed: Deed, round: Int) {
 
 // No network holds any of the reader's news, so her task takes more only when she has read the
 // last.
-fn expect_reader_outlasts(flood: [(Who, Deed)], pause: Duration) {
+fn expect_reader_outlasts(flood: [Attempt], pause: Duration) {
   var state = State {}, tx = Tx.for_test()
   for who in 0..4 { state.join(edit tx, long_seat(who)) }
   var read_at = Clock.monotonic()
   for round in 0..700 {
-    for (who, deed) in flood {
+    for (who, nuisance) in flood {
       if Clock.monotonic() >= read_at {
         read_at = Clock.monotonic() + 8us * state.take_output(long_seat(0)).text.size
       } else if who == 0 {
         continue
       }
 
-      state.attempt(edit tx, who, deed, round)
+      state.attempt(edit tx, who, nuisance, round)
       while state.computer_turn("glen") is some(turn) { state.ride(edit tx, "glen", turn.choose()) }
       expect not state.outboxes.at(long_seat(0)).is_last
       for other in 1..6 {
@@ -103,10 +104,10 @@ test "someone who reads at 1 Mbit/s outlasts any flood" (flood: Flood, pause: Pa
 
 test "nor is she dropped by floods of every kind of news, or of them all at once" {
   set_time_limit(120s)
-  visits: List<(Who, Deed)> = [(4, :come), (5, :come), (4, :go), (5, :go)]
-  invitations: List<(Who, Deed)> = [(1, :invite), (1, :dismiss)]
-  moves: List<(Who, Deed)> = [(1, :start), (0, :retire), (2, :retire), (3, :retire), (1, :move)]
-  runs: List<(Who, Deed)> = [(2, :invite), (3, :invite)] + moves + [(1, :retire)]
+  visits: List<Attempt> = [(4, :come), (5, :come), (4, :go), (5, :go)]
+  invitations: List<Attempt> = [(1, :invite), (1, :dismiss)]
+  moves: List<Attempt> = [(1, :start), (0, :retire), (2, :retire), (3, :retire), (1, :move)]
+  runs: List<Attempt> = [(2, :invite), (3, :invite)] + moves + [(1, :retire)]
   flood = each(visits, invitations, moves, runs, visits + invitations + runs)
   expect_reader_outlasts(flood, each(0us, 500us, 3ms))
 }

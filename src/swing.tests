@@ -1,6 +1,4 @@
-fn at(name: Str) -> Square {
-  field.parse_square(name) else panic("there's no square {name}")
-}
+import ./helpers { at }
 
 const open_country = Field {}
 

@@ -1,11 +1,11 @@
-import ./geometry { Square }
+import ./helpers { Who, at, numbered_move }
 
-type Who = ann | bob | cat
+// Anyone may try any of these, even out of turn.
 type Deed = come | go | start | retire | undo | timeout | plant(u8)
 
 // Someone does something, or a computer rider takes this many minutes over its turn.
-type Step = person(Who, Deed) | computer(u8)
-type Steps = List<Step> where it.size <= 30
+type Happening = person(Who, Deed) | computer(u8)
+type Happenings = List<Happening> where it.size <= 30
 
 fn action_of(deed: Deed) -> Action {
   match deed {
@@ -13,7 +13,7 @@ fn action_of(deed: Deed) -> Action {
     :retire => :retire
     :undo => :undo
     :timeout => :timeout
-    :plant(number) => :play(:plant(Square { column: Int(number) % 17, row: Int(number) / 17 % 15 }))
+    :plant(number) => :play(numbered_move(number, column_count: 17))
     :come | :go => :look
   }
 }
@@ -32,7 +32,7 @@ fn Delivery.news(self) -> Text {
 }
 
 test "however slow computer riders are, players are told just what instant ones would tell" (
-  steps: Steps,
+  happenings: Happenings,
 ) {
   set_time_limit(120s)
   var now = Clock.monotonic(), told: Text = ""
@@ -40,14 +40,14 @@ test "however slow computer riders are, players are told just what instant ones 
 
   // The model's clock stands still during a run.
   var model_now = now
-  opening: List<Step> = [:person(:ann, :come), :person(:bob, :come), :person(:ann, :start)]
+  opening: List<Happening> = [:person(:ann, :come), :person(:bob, :come), :person(:ann, :start)]
   for guest in ["dobbin", "fox"] {
     _ = venue.act("ann", :invite(Name(guest), :gentle), 0, now)
     _ = model.meadow.act("ann", :invite(Name(guest), :gentle), 0, now)
   }
 
-  for step in opening + steps {
-    match step {
+  for happening in opening + happenings {
+    match happening {
       :computer(minutes) => {
         now = now + 1m * Int(minutes)
         if venue.computer_turn() is some(turn) {
@@ -101,7 +101,7 @@ test "a rider has a full clock after a slow run, in which a rival hung up" {
   _ = venue.act("ann", :invite("dobbin", :sly), 0, began)
   for name in ["bob", "cat"] { _ = venue.join(Name(name), began) }
   _ = venue.act("ann", :start(7), 0, began)
-  expect venue.act("ann", :play(:plant(Square { column: 0, row: 0 })), 0, began) is :held_for_run
+  expect venue.act("ann", :play(:plant(at("a1"))), 0, began) is :held_for_run
   expect venue.leave("cat", began + 1m) is :held_for_run
 
   turn = venue.computer_turn() else panic("it's dobbin's turn")
@@ -129,7 +129,7 @@ test "a flood of visits holds up no move, and its newcomers book retries until t
   _ = venue.act("ann", :start(7), 0, now)
   delay = venue.flood_with_visits(now)
   expect 0s < delay < 5ms
-  expect venue.act("ann", :play(:plant(Square { column: 0, row: 0 })), 0, now) is :to_everyone(_)
+  expect venue.act("ann", :play(:plant(at("a1"))), 0, now) is :to_everyone(_)
 
   for place in 0..600 { expect venue.book_retry(delay, now) == delay + 5ms * place }
   expect venue.book_retry(delay, now) fails Refusal.crowded

@@ -1,4 +1,5 @@
 import ../geometry { Square }
+import ../helpers { at, move_on }
 
 test "before the first race and after the last horse has gone, only start does anything" {
   now = Clock.monotonic()
@@ -8,7 +9,7 @@ test "before the first race and after the last horse has gone, only start does a
     _ = meadow.act("ann", :retire, 0, now)
   }
 
-  move: Move = :plant(Square { column: 0, row: 0 })
+  move: Move = :plant(at("a1"))
   action: Action = each(:play(move), :preview(move), :retire, :timeout)
   expect meadow.act("ann", action, 0, now + 1h)
     == :to_player("No race is under way. Type start to begin one.\n")
@@ -62,10 +63,9 @@ test "players are shown where every horse and pole is" (number: FieldNumber, pla
   var meadow = meadow_of(six_riders, now)
   _ = meadow.act("ann", :start(number), 0, now)
   for (column, row) in places {
-    square = Square { column, row }
     before = meadow.race else panic("a race was started")
     rider = Name(before.rider_to_move() else break)
-    move: Move = if before.poles.has(square) { :pull(square) } else { :plant(square) }
+    move = move_on(Square { column, row }, before.poles)
     :to_player(tried) = meadow.act("fay", :preview(move), 0, now) else panic("a try is private")
     :to_everyone(news) = meadow.act(rider, :play(move), 0, now) else {
       expect meadow.act(rider, :play(move), 0, now) == :to_player(tried)

@@ -1,5 +1,7 @@
-// A plain model of undo, from the ticket's words. It keeps all that has happened in a race, and
-// knows a position only by what `look` showed.
+import ../helpers { Who }
+
+// A plain model of the undo that players are promised. It keeps all that has happened in a race,
+// and knows a position only by what `look` showed.
 type Event = moved(Text, Text) | took_back(Text) | went_out
 
 fn expected_undo(name: Str, race: Race, events: [Event]) -> Reply {
