@@ -114,7 +114,7 @@ spec fn is_in_order(poles: [Square], moves: [Move]) -> Bool {
 }
 
 // The best move for the rider whose turn it is. Of equally good moves, that's the first listed.
-pub fn choose_move(race: Race, style: Style, must_go_on: Bool = false) -> Move {
+pub fn choose_move(race: Race, style: Style, must_go_on: Bool) -> Move {
   proved require not race.is_over()
   claim never panics
   claim is_best(race, style, must_go_on, result)

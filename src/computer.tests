@@ -2,7 +2,7 @@ import ./commentary
 import ./helpers { at }
 
 fn take_turn(edit game: Race, style: Style) -> Move {
-  move = choose_move(game, style)
+  move = choose_move(game, style, must_go_on: false)
   _ = game.play(game.rider_to_move() else panic("the race is over"), move)
   move
 }

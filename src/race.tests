@@ -175,8 +175,12 @@ test "a horse in the corner by the hills can swing away" {
   expect Race { ..race_from(["a33"]), land: field.generate(4) }.can_swing_away()
 }
 
+fn Race.choice(self, style: Style, must_go_on: Bool = false) -> Move {
+  choose_move(self, style, must_go_on)
+}
+
 fn Race.after_choice(self, style: Style, must_go_on: Bool = false) -> Race {
-  move = choose_move(self, style, must_go_on)
+  move = @choice(style, must_go_on)
   (after, _) = @after_move(@rider_to_move() else panic("it's over"), move)
   after
 }
@@ -197,7 +201,7 @@ test "a computer rider passes up a win while the race must go on" {
 test "if every move that it considers ends the race, a computer rider chooses as ever" {
   style = each(Style.all)
   race = Race { ..race_from(["h32", "g32"]), turn_number: 60 }
-  expect choose_move(race, style, must_go_on: true) == choose_move(race, style)
+  expect race.choice(style, must_go_on: true) == race.choice(style)
 
   // No pole near ann's horse is near enough to keep bob's out of the hills.
   lost = Race { ..race_from(["h12", "h33"]), poles: [at("f33")] }
@@ -221,23 +225,23 @@ test "in the 60th turn a computer rider would rather lead than go far" {
 
 test "a sly rider with no rival left rides as a steady one does" {
   race = Race { ..race_from(["h3"]), land: field.generate(7), starter_count: 2 }
-  expect choose_move(race, :sly) == choose_move(race, :steady)
+  expect race.choice(:sly) == race.choice(:steady)
 }
 
 test "of equal moves a computer rider takes the oldest pull, or else the first square" {
   // Ponds on all four sides block every swing.
   ponds = Set.of(["g10", "i10", "h9", "h11", "g9", "g11", "i9", "i11"].map(at))
   race = Race { ..race_from(["h10"]), land: Field { ponds } }
-  expect choose_move(race, :steady) == :plant(at("a1"))
-  expect choose_move(race, :gentle) == :plant(at("f8"))
+  expect race.choice(:steady) == :plant(at("a1"))
+  expect race.choice(:gentle) == :plant(at("f8"))
 
   planted = Race { ..race, poles: ["j13", "k12", "j12", "f8"].map(at) }
-  expect choose_move(planted, :steady) == :pull(at("j13"))
-  expect choose_move(planted, :gentle) == :pull(at("j12"))
+  expect planted.choice(:steady) == :pull(at("j13"))
+  expect planted.choice(:gentle) == :pull(at("j12"))
 }
 
 test "a gentle rider with no move near its horse considers them all" {
   ponds = Set.of(["m31", "m32", "n31", "n32", "o31", "o32"].map(at))
   race = Race { ..race_from(["o33", "n33", "m33"]), land: Field { ponds } }
-  expect choose_move(race, :gentle) == choose_move(race, :steady)
+  expect race.choice(:gentle) == race.choice(:steady)
 }
