@@ -2,7 +2,7 @@
 // meadows. To run it: stet build && PROGRAM=tmp/main PORT=9000 stet run slow/timeout.stet
 import net
 import tasks
-import /test/clients { host_many, join, read_turn, read_until, send_all }
+import /test/clients { host_many, join, read_patiently, read_turn, send_all }
 
 // Returns ann and bob, with ann to move.
 fn start_race(port: net.Port, meadow: Str, invitation: Str) -> (net.Conn, net.Conn) {
@@ -24,8 +24,7 @@ fn main() {
     for (ann, _) in races { ann.add("plant b13\n".bytes) }
 
     for (_, bob) in races {
-      _ = tasks.limit_waits(5m, () => Net.wait_for_any([bob.id()], []))
-      news = read_until(bob, text => text.ends_with(" to move.\n"))
+      news = read_patiently(bob, text => text.ends_with(" to move.\n"))
       if not news.starts_with("ann still has ") or not news.contains("ann plants a pole at b13.") {
         panic("bob got: {news}")
       }

@@ -2,7 +2,7 @@
 import error
 import net
 import tasks
-import ./clients { host_computers, host_many, join, read_turn, read_until, send_all }
+import ./clients { host_computers, host_many, join, read_patiently, read_turn, send_all }
 
 fn within_a_second<R, E>(what: Str, ask: fn() -> R fails E) -> R {
   began = Clock.monotonic()
@@ -34,8 +34,7 @@ fn check_quiet_meadows(port: net.Port, prefix: Str, make_busy: fn() fails error.
 }
 
 fn read_race(client: net.Conn) -> Text {
-  _ = tasks.limit_waits(5m, () => Net.wait_for_any([client.id()], []))
-  read_until(client, text => text.ends_with("a new race.\n"))
+  read_patiently(client, text => text.ends_with("a new race.\n"))
 }
 
 // Leaving with a reset spares the server the rest of these people's races.
@@ -82,8 +81,7 @@ fn check_early_timeout(port: net.Port, busy_count: Size) {
   send_all(hosts, "retire\n")
   bob.add("timeout\n".bytes)
 
-  _ = tasks.limit_waits(5m, () => Net.wait_for_any([bob.id()], []))
-  answer = read_until(bob, text => text.ends_with("\n"))
+  answer = read_patiently(bob, text => text.ends_with("\n"))
   seconds = answer.trim_prefix("ann still has ").trim_suffix(" seconds.\n").to_int()
   if seconds is not some(178..=180) { panic("as the turn began, a timeout got: {answer}") }
   abandon(hosts)

@@ -31,6 +31,14 @@ pub fn read_until(client: net.Conn, is_complete: fn(Str) -> Bool) -> Text {
   text
 }
 
+// For a server that's busy with computer riders. A run sends nothing until it has ended, which
+// among hundreds of others can take longer than `read_until` waits. And if the server has stalled,
+// a script should fail on the answer that the stall led to.
+pub fn read_patiently(client: net.Conn, is_complete: fn(Str) -> Bool) -> Text {
+  _ = tasks.limit_waits(5m, () => Net.wait_for_any([client.id()], []))
+  read_until(client, is_complete)
+}
+
 // Reads until the server hangs up.
 pub fn read_to_end(client: net.Conn) -> Text {
   var text: Text = ""
@@ -44,10 +52,16 @@ pub fn is_turn(text: Str) -> Bool {
 
 pub fn read_turn(client: net.Conn) -> Text { read_until(client, is_turn) }
 
+fn is_welcome(text: Str) -> Bool {
+  text.contains(" has joined.")
+    and (text.contains("Type start when") or text.contains("will ride in the next."))
+    and text.ends_with(".\n")
+}
+
 pub fn join(port: net.Port, name: Str, meadow: Str) -> net.Conn {
   client = net.connect("127.0.0.1", port)
   client.add("join {name} {meadow}\n".bytes)
-  _ = read_until(client, text => text.contains(" has joined.") and text.ends_with(".\n"))
+  _ = read_until(client, is_welcome)
   client
 }
 

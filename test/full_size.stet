@@ -1,4 +1,4 @@
-// Checks the built server on real sockets: many full meadows at once, a pole on every square, the
+// Checks the built server at full size: many full meadows at once, a pole on every square, the
 // latest undo, and the longest runs of computer turns.
 import net
 import tasks
@@ -16,14 +16,7 @@ fn start_race(riders: [net.Conn]) {
 // Fills a meadow and tries to plant on each square of the first columns, with a new race after each
 // nightfall. Returns how many poles went in, having checked that every rider saw the same thing.
 fn plant_columns(port: net.Port, meadow: Int, column_count: Int) -> Int {
-  var riders = List<net.Conn>()
-  for seat in 0..rider_count {
-    rider = net.connect("127.0.0.1", port)
-    rider.add("join p{seat} m{meadow}\n".bytes)
-    _ = read_until(rider, text => text.contains("Type start"))
-    riders.push(rider)
-  }
-
+  riders = List.filled_by(rider_count, seat => join(port, "p{seat}", "m{meadow}"))
   start_race(riders)
 
   var planted = 0
