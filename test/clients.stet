@@ -5,15 +5,15 @@ import net
 import settings
 import tasks
 
-pub fn program() -> Setting { Env.get("PROGRAM") else panic("PROGRAM isn't set") }
-
-pub fn server_command(port: net.Port) -> Command {
-  exec.any_program(program(), ["--listen", "127.0.0.1:{port}"])
+pub fn server_command(arguments: [Text]) -> Command {
+  program = Env.get("PROGRAM") else panic("PROGRAM isn't set")
+  exec.any_program(program, arguments)
 }
 
 pub fn with_server<E>(check: fn(net.Port) fails E) {
   port = settings.port("PORT") else panic("PORT isn't set")
-  :started(server) = exec.start(server_command(port), exec.Start { output: :pipe, error: :inherit })
+  command = server_command(["--listen", "127.0.0.1:{port}"])
+  :started(server) = exec.start(command, exec.Start { output: :pipe, error: :inherit })
     else panic("the server didn't start")
   if Exec.stream(server, :output)?.next() is none { panic("the server didn't start") }
 

@@ -2,7 +2,7 @@
 // early, and a server that can't start.
 import exec
 import net
-import ./clients { read_to_end }
+import ./clients { read_to_end, server_command }
 
 fn check_half_close(port: net.Port) {
   client = net.connect("127.0.0.1", port)
@@ -14,8 +14,8 @@ fn check_half_close(port: net.Port) {
   if news.count("dobbin plants a pole") != 3 or not news.ends_with(ending) { panic("got: {news}") }
 }
 
-fn check_failed_start(command: Command, code: Int, reason: Str) {
-  outcome = exec.run(command, timeout: 30s)
+fn check_failed_start(arguments: [Text], code: Int, reason: Str) {
+  outcome = exec.run(server_command(arguments), timeout: 30s)
   complaint = outcome.error.utf8_lossy()
   if outcome.status != :exited(code) { panic("it exited with {outcome.code()}: {complaint}") }
   if not complaint.contains(reason) { panic("it gave this reason: {complaint}") }
@@ -25,7 +25,7 @@ fn check_failed_start(command: Command, code: Int, reason: Str) {
 fn main() {
   clients.with_server(port => {
     check_half_close(port)
-    check_failed_start(exec.any_program(clients.program(), []), 2, "--listen")
-    check_failed_start(clients.server_command(port), 1, "in use")
+    check_failed_start([], 2, "--listen")
+    check_failed_start(["--listen", "127.0.0.1:{port}"], 1, "in use")
   })
 }
