@@ -88,7 +88,7 @@ spec fn Meadow.has_put_out(self, before: Meadow, rider: Str, now: MonotonicTime)
     and @turn_began == if race.rider_to_move() == rider { now } else { before.turn_began }
 }
 
-// The rider is out, but keeps their place in the line, and nobody gains or loses an undo or a move.
+// The rider is out, and nothing else has changed. They keep their place in the line.
 spec fn Meadow.has_retired(self, before: Meadow, rider: Str, now: MonotonicTime) -> Bool {
   @has_put_out(before, rider, now)
     and @line.players == before.line.players
